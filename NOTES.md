@@ -1,0 +1,18 @@
+# Notes
+
+## Open questions
+- **Which paths count as "found"?** A folder is read once, so what it holds is found under the
+  folder's own listed path. If `lib-old` is a link to `lib`, the list has `lib` and `lib/x`, although
+  `lib-old/x` sorts before `lib/x`.
+- **Where are components and depth counted from?** Components are the names in the whole path as
+  it's printed, including those of the starting folder, and `.` and `..` are names too. Depth is
+  counted from the starting folder, which is at depth 0.
+
+## Rules that must always hold
+1. No file or folder is listed twice, however many names it has.
+2. Nothing is left out silently: what's within the depth limit and isn't skipped is listed, or the
+   run says what it couldn't read and exits with 1.
+3. Each one is listed by the shortest path found, and a tie goes to the path that sorts first bytewise.
+4. The output is the same however many readers there are, and whichever of them is fastest.
+5. No folder is read twice, so the walk ends whatever the links do.
+6. No path deeper than the limit is listed.

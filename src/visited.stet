@@ -1,0 +1,65 @@
+// The visited set. It keeps one path for each object, and gives out each folder to be read once.
+import ./route { Route }
+
+pub data ObjectId { device: Int, inode: Int }
+
+pub type Visited {
+  pub readonly max_depth: Size?,
+  pub readonly best: Map<ObjectId, Route> = Map(),
+  pub readonly claimed: Set<ObjectId> = Set(),  // the folders that were given out to be read
+  offers: ProofOnly<List<(ObjectId, Route)>> = proof_only([]),
+}
+  // No path is deeper than the limit.
+  claim every _, route in @best { is_within(route.depth, @max_depth) }
+
+  // No object that was offered within the limit is lost, or has a worse path than was offered.
+  claim every (id, route) in @offers {
+    if is_within(route.depth, @max_depth) { @best.get(id) is some(kept) and not route.beats(kept) }
+  }
+
+  // No path is made up, or given to another object.
+  claim every id, route in @best { @offers.has((id, route)) }
+
+  // A folder stays claimed.
+  claim every method {
+    every id in old @claimed { @claimed.has(id) }
+  }
+
+spec fn is_within(depth: Int, max_depth: Size?) -> Bool {
+  if max_depth is some(limit) { depth <= limit } else { true }
+}
+
+pub fn Visited.new(max_depth: Size?) -> Visited {
+  claim result.max_depth == max_depth and result.best.is_empty() and result.claimed.is_empty()
+
+  Visited { max_depth }
+}
+
+// Records that a route leads to an object. The order of the offers doesn't affect which path is
+// kept.
+pub fn Visited.offer(edit self, id: ObjectId, take route: Route) {
+  claim @offers == old @offers + [(id, old route)]
+  claim @max_depth == old @max_depth
+
+  @offers = proof_only(@offers + [(id, route)])
+  if @max_depth is some(limit) and route.depth > limit { return }
+  if @best.get(id) is some(kept) and not route.beats(kept) { return }
+  @best[id] = route
+}
+
+// Returns true if the caller is to read this folder, which it has reached at this depth.
+pub fn Visited.claim_folder(edit self, id: ObjectId, depth: Size) -> Bool {
+  claim result == (not (old @claimed).has(id) and is_within(depth + 1, @max_depth))
+  claim if result { @claimed.has(id) }
+
+  if @max_depth is some(limit) and depth >= limit { return false }
+  @claimed.add(id)
+}
+
+// Returns each object's path, sorted bytewise.
+pub fn Visited.paths(self) -> List<List<u8>> {
+  claim is_permutation(result, @best.values().map(route => route.path))
+  claim result.is_sorted()
+
+  @best.values().map(route => route.path).sorted()
+}

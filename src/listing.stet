@@ -1,0 +1,17 @@
+// What the registry and the readers tell each other.
+import system { FsError }
+import ./route { Route }
+import ./visited { ObjectId }
+
+// A folder to read, and the route by which the walk enters it.
+pub data Job { id: ObjectId, route: Route }
+
+// What a name leads to. Anything but a folder counts as a file, even a link that isn't followed.
+pub type Target = file(ObjectId) | folder(ObjectId) | problem(Problem)
+
+pub type Problem = | unreadable(FsError)
+
+pub data Entry { name: List<u8>, target: Target }
+
+// What came of a job. The entries may be in any order.
+pub data Listing { job: Job, entries: List<Entry> = [], problem: Problem? = none }

@@ -1,0 +1,79 @@
+// Decides which folders are read, and by which paths.
+//
+// A folder can only be read once, so its path has to be final by then. The walk therefore goes in
+// rounds, each for the folders whose paths have the same number of components. A round begins when
+// the last one's listings are all in, since no better path to its folders can turn up after that.
+import ./listing { Job, Listing, Problem, Target }
+import ./route { Route }
+import ./visited { Visited }
+
+pub data Finding { path: List<u8>, problem: Problem }
+
+// The result of a walk. Both lists are sorted by path.
+pub data Outcome { paths: List<List<u8>>, findings: List<Finding> }
+
+pub type Registry {
+  visited: Visited,
+  waiting: List<Job> = [],  // every route to a folder that's for a later round
+  ready: List<Job> = [],    // this round's jobs that no reader has yet
+  jobs_out: Size = 0,
+  findings: List<Finding> = [],
+}
+
+pub fn Registry.new(max_depth: Size?) -> Registry { Registry { visited: Visited.new(max_depth) } }
+
+// Records where a route leads. Call it for every starting folder before asking for a job.
+pub fn Registry.arrive(edit self, take route: Route, target: Target) {
+  match target {
+    :file(id) => @visited.offer(id, route)
+    :folder(id) => {
+      @visited.offer(id, route)
+      @waiting.push(Job { id, route })
+    }
+    :problem(problem) => @findings.push(Finding { path: route.path, problem })
+  }
+}
+
+// Returns a folder to read, or none if there's none until another listing is recorded.
+pub fn Registry.next_job(edit self) -> Job? {
+  while @ready.is_empty() and @jobs_out == 0 and not @waiting.is_empty() { @begin_round() }
+  job = try @ready.pop()
+  @jobs_out += 1
+  job
+}
+
+fn Registry.begin_round(edit self) {
+  shortest = @waiting.map(job => job.route.components).min() else return
+  var round = List<Job>()
+  for job in replace(edit @waiting, []) {
+    if job.route.components == shortest { round.push(job) } else { @waiting.push(job) }
+  }
+
+  // One path can be found from two starting folders, and the nearer one lets it go deeper.
+  round.sort_by(job => (job.route.path[..], job.route.depth))
+  for job in take round {
+    if @visited.claim_folder(job.id, job.route.depth) { @ready.push(job) }
+  }
+}
+
+// Takes the result of a job that `next_job` gave out.
+pub fn Registry.record(edit self, listing: Listing) {
+  require @jobs_out > 0
+
+  @jobs_out -= 1
+  route = listing.job.route
+  if listing.problem is some(problem) { @findings.push(Finding { path: route.path, problem }) }
+  for entry in listing.entries { @arrive(route.child(entry.name), entry.target) }
+}
+
+pub fn Registry.is_finished(self) -> Bool {
+  @jobs_out == 0 and @ready.is_empty() and @waiting.is_empty()
+}
+
+pub fn Registry.outcome(self) -> Outcome {
+  require @is_finished()
+
+  var findings = @findings.sorted_by(finding => finding.path[..])
+  findings.dedup()  // A starting folder may have been given twice.
+  Outcome { paths: @visited.paths(), findings }
+}

@@ -1,0 +1,95 @@
+import ./listing { Entry }
+import ./visited { ObjectId }
+
+// Each row is a folder's inode, a name in it, and the inode that the name leads to. Inodes from 100
+// up are files, and folder 99 can't be read.
+type Tree = List<(Int, Text, Int)>
+
+fn target_of(inode: Int) -> Target {
+  id = ObjectId { device: 1, inode }
+  if inode >= 100 { :file(id) } else { :folder(id) }
+}
+
+fn list(tree: Tree, job: Job) -> Listing {
+  if job.id.inode == 99 { return Listing { job, problem: :unreadable(:denied) } }
+  rows = tree.filter(row => row.0 == job.id.inode)
+  Listing { job, entries: rows.map(row => Entry { name: row.1.bytes, target: target_of(row.2) }) }
+}
+
+// Takes all the jobs that there are, and finishes them in both orders.
+fn walk(tree: Tree, starts: [(Str, Int)], max_depth: Size? = none) -> Outcome {
+  outcomes = [false, true].map(is_reversed => {
+    var registry = Registry.new(max_depth), read = Set<Int>()
+    for (path, inode) in starts { registry.arrive(Route.start(path), target_of(inode)) }
+    while not registry.is_finished() {
+      var jobs = List<Job>()
+      while registry.next_job() is some(job) { jobs.push(job) }
+      if is_reversed { jobs.reverse() }
+      for job in jobs {
+        expect read.add(job.id.inode)
+        registry.record(list(tree, job))
+      }
+    }
+
+    registry.outcome()
+  })
+
+  expect outcomes[0] == outcomes[1]
+  outcomes[0]
+}
+
+fn Outcome.text(self) -> Text { @paths.map(path => path.utf8_lossy()).join(" ") }
+
+test "a file with several names is listed by the shortest" {
+  tree: Tree = [
+    (1, "a", 2),
+    (1, "b", 3),
+    (2, "x", 100),
+    (3, "x", 101),
+    (3, "y", 100),
+    (1, "z", 101),
+  ]
+  expect walk(tree, [("r", 1)]).text() == "r r/a r/a/x r/b r/z"
+}
+
+test "what a folder holds is listed under the folder's own path" {
+  tree: Tree = [(1, "lib-old", 2), (1, "lib", 2), (2, "x", 100), (2, "up", 1)]
+  expect walk(tree, [("r", 1)]).text() == "r r/lib r/lib/x"
+}
+
+test "a starting folder's own components count" {
+  tree: Tree = [(1, "link", 2), (2, "x", 100)]
+  expect walk(tree, [("far/far/away", 2), ("r", 1)]).text() == "r r/link r/link/x"
+}
+
+test "the walk stops at the depth limit" {
+  tree: Tree = [(1, "a", 2), (2, "b", 99)]
+  expect walk(tree, [("r", 1)], 0).text() == "r"
+  expect walk(tree, [("r", 1)], 1).text() == "r r/a"
+  expect walk(tree, [("r", 1)], 2).text() == "r r/a r/a/b"
+  expect walk(tree, [("r", 1)], 2).findings == []
+}
+
+test "a starting folder inside another gets its whole depth" {
+  tree: Tree = [(1, "a", 2), (2, "b", 3), (3, "c", 4), (4, "d", 100)]
+  expect walk(tree, [("r", 1), ("r/a", 2)], 2).text() == "r r/a r/a/b r/a/b/c"
+}
+
+test "a folder that can't be read is listed and reported" {
+  outcome = walk([(1, "a", 99), (1, "b", 100)], [("r", 1)])
+  expect outcome.text() == "r r/a r/b"
+  expect outcome.findings == [Finding { path: "r/a".bytes, problem: :unreadable(:denied) }]
+}
+
+test "a round waits for the slowest reader of the one before" {
+  tree: Tree = [(1, "x", 3), (2, "x", 3)]
+  var registry = Registry.new(none)
+  registry.arrive(Route.start("a"), target_of(1))
+  registry.arrive(Route.start("b"), target_of(2))
+  fast = registry.next_job() else panic("no job")
+  slow = registry.next_job() else panic("no job")
+  registry.record(list(tree, fast))
+  expect registry.next_job() is none and not registry.is_finished()
+  registry.record(list(tree, slow))
+  expect registry.next_job()?.route.path == "a/x".bytes
+}

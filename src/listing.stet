@@ -9,7 +9,11 @@ pub data Job { id: ObjectId, route: Route }
 // What a name leads to. Anything but a folder counts as a file, even a link that isn't followed.
 pub type Target = file(ObjectId) | folder(ObjectId) | problem(Problem)
 
-pub type Problem = | unreadable(FsError)
+pub type Problem =
+  | broken_link(target: List<u8>)
+  | link_cycle(target: List<u8>)  // links that only lead to each other
+  | unreadable(FsError)
+  | replaced  // another object took a folder's place before it was read
 
 pub data Entry { name: List<u8>, target: Target }
 

@@ -1,0 +1,63 @@
+import system { FakeDisk }
+import unix { FileControl }
+import ./route { Route }
+
+with Fs, Disk, FileInfo, FileControl = FakeDisk.new()
+
+fn job_for(path: Str) -> Job {
+  :folder(id) = look_up_start(path) else panic("not a folder")
+  Job { id, route: Route.start(path) }
+}
+
+fn targets(path: Str, follows_links: Bool) -> List<Target> {
+  Reader { follows_links }.read(job_for(path)).entries.map(entry => entry.target)
+}
+
+test "a followed link leads to its target's id, and any other is an object itself" {
+  Fs.files["r/file"] = []
+  file_details.make_symlink("..", "r/up")
+  file_details.make_symlink("file", "r/link")
+  file = look_up_start("r/file")
+  expect targets("r", true) == [file, file, look_up_start(".")]
+  expect targets("r", false) is [first, :file(link), :file(_)]
+    and first == file
+    and file != :file(link)
+}
+
+test "a link that leads nowhere is broken, or part of a cycle" {
+  Fs.files["file"] = []
+  io.make_folders("r")
+  file_details.make_symlink("gone", "r/a")
+  file_details.make_symlink("../file/x", "r/b")
+  file_details.make_symlink("c", "r/c")
+  expect targets("r", true) == [
+    :problem(:broken_link("gone".bytes)),
+    :problem(:broken_link("../file/x".bytes)),
+    :problem(:link_cycle("c".bytes)),
+  ]
+}
+
+test "a link into a closed folder isn't called broken" {
+  Fs.files["closed/file"] = []
+  io.make_folders("r")
+  file_details.make_symlink("../closed/file", "r/a")
+  file_details.chmod("closed", 0)
+  expect targets("r", true) == [:problem(:unreadable(:denied))]
+}
+
+test "a folder that can't be read says why" {
+  io.make_folders("r")
+  job = job_for("r")
+  file_details.chmod("r", 0)
+  expect Reader { follows_links: true }.read(job) == Listing { job, problem: :unreadable(:denied) }
+  expect look_up_start("gone") == :problem(:unreadable(:missing))
+}
+
+test "a folder that a link has replaced isn't read" {
+  Fs.files["other/file"] = []
+  io.make_folders("r")
+  job = job_for("r")
+  io.rename("r", "moved")
+  file_details.make_symlink("other", "r")
+  expect Reader { follows_links: false }.read(job) == Listing { job, problem: :replaced }
+}

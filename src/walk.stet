@@ -1,0 +1,49 @@
+// Runs a walk: one task owns the registry, and readers on threads of their own report to it.
+import cores
+import tasks
+import server/mailbox
+import ./listing { Job, Listing }
+import ./registry { Outcome, Registry }
+
+// `cores.each` starts at most 256 threads, and the registry has one.
+pub type ReaderCount = Int where 1 <= it <= 255
+
+// A reader hands in its last listing, if it has one. The reply is its next job, or none at the end.
+locked port Reports = mailbox.Mailbox<Frozen<Listing>?, Job?>
+
+// Walks on from the registry's starting folders, and calls `read` once for each folder.
+pub fn run(
+  take registry: Registry,
+  readers: ReaderCount,
+  read: concurrent fn(Job) -> Listing,
+) -> Outcome {
+  with Reports = mailbox.new() {
+    // Calls on the disk block a thread, so core 0, where the registry's task runs, has no reader.
+    (_, outcome) = tasks.all(
+      () => cores.each(readers + 1, core => if core > 0 { read_until_done(read) }),
+      () => serve(registry, readers),
+    )
+    outcome
+  }
+}
+
+fn read_until_done(read: fn(Job) -> Listing) {
+  var job = mailbox.call(Reports, none)
+  while job is some(next) { job = mailbox.call(Reports, Frozen.of(read(next))) }
+}
+
+fn serve(take registry: Registry, readers: ReaderCount) -> Outcome {
+  var idle = List<mailbox.Ticket>()
+  while idle.size < readers {
+    (ticket, report) = mailbox.receive(Reports) else fail NoAnswer {}
+    idle.push(ticket)
+    if report is some(listing) { registry.record(listing.value) }
+    while not idle.is_empty() and registry.next_job() is some(job) {
+      Reports.reply(idle.remove(idle.size - 1), job)
+    }
+  }
+
+  // Every reader is idle and none could be given a job, so there's nothing left to read.
+  for ticket in idle { Reports.reply(ticket, none) }
+  registry.outcome()
+}

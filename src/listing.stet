@@ -19,3 +19,9 @@ pub data Entry { name: List<u8>, target: Target }
 
 // What came of a job. The entries may be in any order.
 pub data Listing { job: Job, entries: List<Entry> = [], problem: Problem? = none }
+
+// Returns true if something may be missing from the list because of this problem.
+pub table leaves_gap(problem: Problem) -> Bool {
+  :broken_link(_) or :link_cycle(_) => false
+  :unreadable(_) or :replaced       => true
+}

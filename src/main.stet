@@ -1,1 +1,84 @@
-fn main() {}
+// treewalk [OPTIONS] FOLDER...
+//
+// Prints the paths on standard output, and the report of what it found wrong on standard error.
+import cli
+import cores
+import io
+import system
+import unix { Stderr }
+import ./listing
+import ./output
+import ./reader { Reader }
+import ./registry { Outcome, Registry }
+import ./route { Route }
+import ./walk { ReaderCount }
+
+// Lists each file and folder once, by its shortest path, and reports loops and broken links.
+data Options {
+  folders: Folders,       // where to start
+  follow: Bool,           // follow symbolic links
+  max_depth: Depth?,      // list nothing more than N levels below a starting folder
+  readers: ReaderCount?,  // read N folders at once (default: one for each core)
+  null: Bool,             // end each path with a NUL byte, and quote none
+}
+
+type Folders = List<cli.File> where it.size > 0
+type Depth = Size
+
+Options is cli.Cli {
+  folders as "FOLDER",
+  follow as "-L --follow",
+  max_depth as "-d --max-depth N",
+  readers as "-j --readers N",
+  null as "-0 --null"
+}
+
+const exit_incomplete: u8 = 1
+const exit_output_lost: u8 = 3
+
+fn walk_folders(options: Options) -> Outcome {
+  var registry = Registry.new(options.max_depth)
+  for folder in options.folders {
+    route = Route.start(system.raw_name_bytes(folder.text()))
+    registry.arrive(route, reader.look_up_start(route.path))
+  }
+
+  disk = Reader { follows_links: options.follow }
+  walk.run(
+    registry,
+    options.readers else min(cores.count(), walk.max_readers),
+    job => disk.read(job),
+  )
+}
+
+fn print_paths(paths: [List<u8>], ends_with_nul: Bool) {
+  io.with_stdout(
+    add => for path in paths {
+      add(
+        if ends_with_nul {
+          concat([path, "\0"])
+        } else {
+          concat([output.quote_if_needed(path), "\n"])
+        }
+      )
+    }
+  )
+}
+
+fn main() -> u8 {
+  options = cli.read<Options>("treewalk") catch e { return cli.report(e) }
+  outcome = walk_folders(options)
+  print_paths(outcome.paths, options.null) catch e {
+    return io.report(exit_output_lost, "treewalk: the list is incomplete: {e}")
+  }
+
+  for finding in outcome.findings {
+    if Stderr.write(output.report_line(finding)) is :failed(_) { return exit_output_lost }
+  }
+
+  if outcome.findings.any(finding => listing.leaves_gap(finding.problem)) {
+    exit_incomplete
+  } else {
+    0
+  }
+}

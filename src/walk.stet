@@ -6,7 +6,9 @@ import ./listing { Job, Listing }
 import ./registry { Outcome, Registry }
 
 // `cores.each` starts at most 256 threads, and the registry has one.
-pub type ReaderCount = Int where 1 <= it <= 255
+pub const max_readers = 255
+
+pub type ReaderCount = Int where 1 <= it <= max_readers
 
 // A reader hands in its last listing, if it has one. The reply is its next job, or none at the end.
 locked port Reports = mailbox.Mailbox<Frozen<Listing>?, Job?>

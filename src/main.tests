@@ -1,0 +1,79 @@
+// These tests run the real main on a simulated machine.
+import file_details
+import server/scenarios { CommandResult, run_command, start_command }
+
+// Runs a test's commands on a machine that has these empty files, and these links with their
+// targets.
+fn with_tree(files: [Str], links: [(Str, Str)] = [], scene: fn()) {
+  scenarios.run(main, autostart: false, files: files.map(path => (path, "".bytes)), () => {
+    scenarios.main_host().edit_disk(disk => {
+      with Fs, Disk, FileInfo, unix.FileControl = edit disk {
+        for (at, target) in links {
+          file_details.make_symlink(system.any_path(target), system.any_path(at))
+        }
+      }
+    })
+
+    scene()
+  })
+}
+
+test "links are listed themselves, unless they're followed" with scenarios {
+  with_tree(["r/a/file", "out/other"], [("r/b", "a/file"), ("r/out", "../out")], () => {
+    expect run_command("r") == CommandResult { stdout: "r\nr/a\nr/a/file\nr/b\nr/out\n" }
+    expect run_command("--follow r")
+      == CommandResult { stdout: "r\nr/a\nr/b\nr/out\nr/out/other\n" }
+    expect run_command("-L -d 1 -j 7 r/") == CommandResult { stdout: "r\nr/a\nr/b\nr/out\n" }
+  })
+}
+
+test "a start may be a link, a file, a repeat or inside another" with scenarios {
+  with_tree(["r/a/file"], [("link", "r/a")], () => {
+    expect run_command("link") == CommandResult { stdout: "link\nlink/file\n" }
+    expect run_command("r/a/file") == CommandResult { stdout: "r/a/file\n" }
+    expect run_command("r/a r r") == CommandResult { stdout: "r\nr/a\nr/a/file\n" }
+  })
+}
+
+test "links that lead nowhere are reported, and the run succeeds" with scenarios {
+  with_tree(["r/file"], [("r/a", "b"), ("r/b", "a"), ("r/c", "gone")], () => {
+    expect run_command("-L r") == CommandResult {
+      stdout: "r\nr/file\n",
+      stderr: "link cycle: r/a -> b\nlink cycle: r/b -> a\nbroken link: r/c -> gone\n",
+    }
+  })
+}
+
+test "the rest is listed after a missing start, and the run exits with 1" with scenarios {
+  with_tree(["r/file"], () => {
+    expect run_command("gone r gone") == CommandResult {
+      exit_code: 1,
+      stdout: "r\nr/file\n",
+      stderr: "can't read: gone: no such file or folder\n",
+    }
+  })
+}
+
+test "a name with a newline stays one item" with scenarios {
+  with_tree(["r/a\nb"], () => {
+    expect run_command("r") == CommandResult { stdout: "r\n\"r/a\\nb\"\n" }
+    expect run_command("-0 r") == CommandResult { stdout: "r\0r/a\nb\0" }
+  })
+}
+
+test "a wrong command line exits with 2" with scenarios {
+  with_tree(["r/file"], () => {
+    for arguments in ["", "-d -1 r", "-d x r", "-j 0 r", "-j 256 r", "--what r"] {
+      result = run_command(arguments)
+      expect result.exit_code == 2 and result.stdout == ""
+    }
+  })
+}
+
+test "a reader that goes away ends the tool with 141" with scenarios {
+  with_tree(["r/file"], () => {
+    process = start_command("r")
+    process.close_output()
+    expect process.wait_for_exit(1m) == 141
+  })
+}

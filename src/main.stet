@@ -11,6 +11,7 @@ import ./output
 import ./reader { Reader }
 import ./registry { Outcome, Registry }
 import ./route { Route }
+import ./skip { Skip }
 import ./walk { ReaderCount }
 
 // Lists each file and folder once, by its shortest path, and reports loops and broken links.
@@ -18,6 +19,7 @@ data Options {
   folders: Folders,       // where to start
   follow: Bool,           // follow symbolic links
   max_depth: Depth?,      // list nothing more than N levels below a starting folder
+  skip: List<Text>,       // leave out a name that matches, or a whole path if PATTERN has a slash
   readers: ReaderCount?,  // read N folders at once (default: one for each core)
   null: Bool,             // end each path with a NUL byte, and quote none
 }
@@ -29,6 +31,7 @@ Options is cli.Cli {
   folders as "FOLDER",
   follow as "-L --follow",
   max_depth as "-d --max-depth N",
+  skip as "-s --skip PATTERN",
   readers as "-j --readers N",
   null as "-0 --null"
 }
@@ -36,14 +39,14 @@ Options is cli.Cli {
 const exit_incomplete: u8 = 1
 const exit_output_lost: u8 = 3
 
-fn walk_folders(options: Options) -> Outcome {
+fn walk_folders(options: Options, skip: Skip) -> Outcome {
   var registry = Registry.new(options.max_depth)
   for folder in options.folders {
     route = Route.start(system.raw_name_bytes(folder.text()))
     registry.arrive(route, reader.look_up_start(route.path))
   }
 
-  disk = Reader { follows_links: options.follow }
+  disk = Reader { follows_links: options.follow, skip }
   walk.run(
     registry,
     options.readers else min(cores.count(), walk.max_readers),
@@ -67,7 +70,11 @@ fn print_paths(paths: [List<u8>], ends_with_nul: Bool) {
 
 fn main() -> u8 {
   options = cli.read<Options>("treewalk") catch e { return cli.report(e) }
-  outcome = walk_folders(options)
+  skip = Skip.new(options.skip) catch e {
+    return cli.report(cli.invalid("treewalk", "--skip {e.pattern}: {e.cause}"))
+  }
+
+  outcome = walk_folders(options, skip)
   print_paths(outcome.paths, options.null) catch e {
     return io.report(exit_output_lost, "treewalk: the list is incomplete: {e}")
   }

@@ -54,6 +54,17 @@ test "the rest is listed after a missing start, and the run exits with 1" with s
   })
 }
 
+test "what's skipped isn't entered or reported, but may be listed by another name" with scenarios {
+  with_tree(
+    ["r/.git/head", "r/.git/log", "r/a/x.o", "r/a/y", "r/b/y"],
+    [("r/head", ".git/head"), ("r/z.o", "gone")],
+    () => {
+      expect run_command("-L -s .git --skip '*.o' -s r/a/y -s r r")
+        == CommandResult { stdout: "r\nr/a\nr/b\nr/b/y\nr/head\n" }
+    },
+  )
+}
+
 test "a name with a newline stays one item" with scenarios {
   with_tree(["r/a\nb"], () => {
     expect run_command("r") == CommandResult { stdout: "r\n\"r/a\\nb\"\n" }
@@ -63,7 +74,7 @@ test "a name with a newline stays one item" with scenarios {
 
 test "a wrong command line exits with 2" with scenarios {
   with_tree(["r/file"], () => {
-    for arguments in ["", "-d -1 r", "-d x r", "-j 0 r", "-j 256 r", "--what r"] {
+    for arguments in ["", "-d -1 r", "-d x r", "-j 0 r", "-j 256 r", "--what r", "-s build/ r"] {
       result = run_command(arguments)
       expect result.exit_code == 2 and result.stdout == ""
     }

@@ -5,11 +5,12 @@ import system
 import unix { FileInfo }
 import ./listing { Entry, Job, Listing, Target }
 import ./route { join }
+import ./skip { Skip }
 import ./visited { ObjectId }
 
 const too_many_links = 40  // ELOOP
 
-pub data Reader { follows_links: Bool }
+pub data Reader { follows_links: Bool, skip: Skip = Skip.new_empty() }
 
 // Returns what a starting folder leads to. The user named it, so a link there is always followed.
 pub fn look_up_start(path: [u8]) -> Target {
@@ -32,16 +33,14 @@ pub fn Reader.read(self, job: Job) -> Listing {
   }
 }
 
-// Returns none if the name has been removed since the folder was listed.
+// Returns none if the name is skipped, or has been removed since the folder was listed.
 fn Reader.entry(self, job: Job, folder: io.Folder, name: Str) -> Entry? {
   raw_name = system.raw_name_bytes(name)
+  path = join(job.route.path, raw_name)
+  if @skip.matches(path) { return none }
   target: Target = {
     stat = try folder.stat(name)
-    if stat.kind is :link and @follows_links {
-      follow(path_of(join(job.route.path, raw_name)))
-    } else {
-      target_of(stat)
-    }
+    if stat.kind is :link and @follows_links { follow(path_of(path)) } else { target_of(stat) }
   } catch e {
     :problem(:unreadable(e.reason))
   }

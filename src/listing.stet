@@ -10,6 +10,7 @@ pub data Job { id: ObjectId, route: Route }
 pub type Target = file(ObjectId) | folder(ObjectId) | problem(Problem)
 
 pub type Problem =
+  | folder_loop(listed_as: List<u8>)  // leads to a listed folder, and from there back to itself
   | broken_link(target: List<u8>)
   | link_cycle(target: List<u8>)  // links that only lead to each other
   | unreadable(FsError)
@@ -22,6 +23,6 @@ pub data Listing { job: Job, entries: List<Entry> = [], problem: Problem? = none
 
 // Returns true if something may be missing from the list because of this problem.
 pub table leaves_gap(problem: Problem) -> Bool {
-  :broken_link(_) or :link_cycle(_) => false
-  :unreadable(_) or :replaced       => true
+  :folder_loop(_) or :broken_link(_) or :link_cycle(_) => false
+  :unreadable(_) or :replaced                          => true
 }

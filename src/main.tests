@@ -44,6 +44,13 @@ test "links that lead nowhere are reported, and the run succeeds" with scenarios
   })
 }
 
+test "a loop is reported, and the run succeeds" with scenarios {
+  with_tree(["r/a/file"], [("r/a/up", "..")], () => {
+    expect run_command("-L r")
+      == CommandResult { stdout: "r\nr/a\nr/a/file\n", stderr: "loop: r/a/up -> r\n" }
+  })
+}
+
 test "the rest is listed after a missing start, and the run exits with 1" with scenarios {
   with_tree(["r/file"], () => {
     expect run_command("gone r gone") == CommandResult {

@@ -30,6 +30,7 @@ fn is_control(byte: u8) -> Bool { byte < ' ' or byte == 0x7f }
 pub fn report_line(finding: Finding) -> List<u8> {
   path = quote_if_needed(finding.path)
   match finding.problem {
+    :folder_loop(folder) => concat(["loop: ", path, " -> ", quote_if_needed(folder), "\n"])
     :broken_link(target) => concat(["broken link: ", path, " -> ", quote_if_needed(target), "\n"])
     :link_cycle(target) => concat(["link cycle: ", path, " -> ", quote_if_needed(target), "\n"])
     :unreadable(reason) => concat(["can't read: ", path, ": {reason}\n"])

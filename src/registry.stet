@@ -4,6 +4,7 @@
 // rounds, each for the folders whose paths have the same number of components. A round begins when
 // the last one's listings are all in, since no better path to its folders can turn up after that.
 import ./listing { Job, Listing, Problem, Target }
+import ./loops { Edge }
 import ./route { Route }
 import ./visited { Visited }
 
@@ -18,6 +19,7 @@ pub type Registry {
   ready: List<Job> = [],    // this round's jobs that no reader has yet
   jobs_out: Size = 0,
   findings: List<Finding> = [],
+  edges: List<Edge> = [],
 }
 
 pub fn Registry.new(max_depth: Size?) -> Registry { Registry { visited: Visited.new(max_depth) } }
@@ -63,17 +65,33 @@ pub fn Registry.record(edit self, listing: Listing) {
   @jobs_out -= 1
   route = listing.job.route
   if listing.problem is some(problem) { @findings.push(Finding { path: route.path, problem }) }
-  for entry in listing.entries { @arrive(route.child(entry.name), entry.target) }
+  for entry in listing.entries {
+    child = route.child(entry.name)
+    if entry.target is :folder(to) {
+      @edges.push(Edge { from: listing.job.id, to, path: child.path })
+    }
+
+    @arrive(child, entry.target)
+  }
 }
 
 pub fn Registry.is_finished(self) -> Bool {
   @jobs_out == 0 and @ready.is_empty() and @waiting.is_empty()
 }
 
+// The listed paths alone never form a cycle, so every cycle has a name that's reported here.
+fn Registry.loop_findings(self) -> List<Finding> {
+  loops.edges_on_cycles(@edges).filter_map(edge => {
+    listed_as = @visited.best[edge.to].path
+    if edge.path == listed_as { return none }
+    Finding { path: edge.path, problem: :folder_loop(listed_as) }
+  })
+}
+
 pub fn Registry.outcome(self) -> Outcome {
   require @is_finished()
 
-  var findings = @findings.sorted_by(finding => finding.path[..])
+  var findings = (@findings + @loop_findings()).sorted_by(finding => finding.path[..])
   findings.dedup()  // A starting folder may have been given twice.
   Outcome { paths: @visited.paths(), findings }
 }

@@ -81,6 +81,29 @@ test "a folder that can't be read is listed and reported" {
   expect outcome.findings == [Finding { path: "r/a".bytes, problem: :unreadable(:denied) }]
 }
 
+fn Outcome.loop_texts(self) -> List<Text> {
+  @findings.map(finding => {
+    :folder_loop(folder) = finding.problem else panic("not a loop")
+    "{finding.path.utf8_lossy()} -> {folder.utf8_lossy()}"
+  })
+}
+
+test "a name that leads to its own folder, or one above, is a loop" {
+  tree: Tree = [(1, "a", 2), (2, "self", 2), (2, "up", 1)]
+  expect walk(tree, [("r", 1)]).loop_texts() == ["r/a/self -> r/a", "r/a/up -> r"]
+}
+
+test "two folders that lead to each other are a loop, and a second name alone isn't" {
+  tree: Tree = [(1, "a", 2), (1, "b", 3), (2, "x", 3)]
+  expect walk(tree, [("r", 1)]).loop_texts() == []
+  expect walk(tree + [(3, "y", 2)], [("r", 1)]).loop_texts() == ["r/a/x -> r/b", "r/b/y -> r/a"]
+}
+
+test "a link above the starting folder is reported where it comes back in" {
+  tree: Tree = [(1, "up", 2), (2, "r", 1)]
+  expect walk(tree, [("r", 1)]).loop_texts() == ["r/up/r -> r"]
+}
+
 test "a round waits for the slowest reader of the one before" {
   tree: Tree = [(1, "x", 3), (2, "x", 3)]
   var registry = Registry.new(none)

@@ -40,7 +40,7 @@ const exit_incomplete: u8 = 1
 const exit_output_lost: u8 = 3
 
 fn walk_folders(options: Options, skip: Skip) -> Outcome {
-  var registry = Registry.new(options.max_depth)
+  var registry = Registry.new(options.max_depth, skip)
   for folder in options.folders {
     route = Route.start(system.raw_name_bytes(folder.text()))
     registry.arrive(route, reader.look_up_start(route.path))

@@ -72,6 +72,15 @@ test "what's skipped isn't entered or reported, but may be listed by another nam
   )
 }
 
+test "a second route to a folder is skipped by its own path, and repeats no report" with scenarios {
+  with_tree(["r/file", "x/y/a/b", "x/y/c/d"], [("r/link", "../x/y"), ("x/y/bad", "gone")], () => {
+    expect run_command("-L -d 2 -s x/y/c r x/y") == CommandResult {
+      stdout: "r\nr/file\nr/link\nr/link/a\nr/link/c\nx/y/a/b\n",
+      stderr: "broken link: r/link/bad -> gone\n",
+    }
+  })
+}
+
 test "a name with a newline stays one item" with scenarios {
   with_tree(["r/a\nb"], () => {
     expect run_command("r") == CommandResult { stdout: "r\n\"r/a\\nb\"\n" }

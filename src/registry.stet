@@ -3,26 +3,34 @@
 // A folder can only be read once, so its path has to be final by then. The walk therefore goes in
 // rounds, each for the folders whose paths have the same number of components. A round begins when
 // the last one's listings are all in, since no better path to its folders can turn up after that.
-import ./listing { Job, Listing, Problem, Target }
+import ./listing { Entry, Job, Listing, Problem, Target }
 import ./loops { Edge }
 import ./route { Route }
-import ./visited { Visited }
+import ./skip { Skip }
+import ./visited { ObjectId, Visited }
 
 pub data Finding { path: List<u8>, problem: Problem }
 
 // The result of a walk. Both lists are sorted by path.
 pub data Outcome { paths: List<List<u8>>, findings: List<Finding> }
 
+// A folder's entries, and the least depth from which the walk has gone through them.
+data Kept { entries: List<Entry>, depth: Size }
+
 pub type Registry {
   visited: Visited,
+  skip: Skip,
   waiting: List<Job> = [],  // every route to a folder that's for a later round
   ready: List<Job> = [],    // this round's jobs that no reader has yet
   jobs_out: Size = 0,
   findings: List<Finding> = [],
   edges: List<Edge> = [],
+  kept: Map<ObjectId, Kept> = Map(),  // only under a depth limit, for `revisit`
 }
 
-pub fn Registry.new(max_depth: Size?) -> Registry { Registry { visited: Visited.new(max_depth) } }
+pub fn Registry.new(max_depth: Size?, take skip: Skip = Skip.new_empty()) -> Registry {
+  Registry { visited: Visited.new(max_depth), skip }
+}
 
 // Records where a route leads. Call it for every starting folder before asking for a job.
 pub fn Registry.arrive(edit self, take route: Route, target: Target) {
@@ -54,7 +62,31 @@ fn Registry.begin_round(edit self) {
   // One path can be found from two starting folders, and the nearer one lets it go deeper.
   round.sort_by(job => (job.route.path[..], job.route.depth))
   for job in take round {
-    if @visited.claim_folder(job.id, job.route.depth) { @ready.push(job) }
+    if @visited.claim_folder(job.id, job.route.depth) {
+      @ready.push(job)
+    } else if @visited.max_depth is not none and @visited.claimed.has(job.id) {
+      @revisit(job)
+    }
+  }
+}
+
+// A folder's shortest path may be near the depth limit while a longer one, from another starting
+// folder, isn't. What only the longer one can reach is found from the entries that were kept.
+fn Registry.revisit(edit self, take job: Job) {
+  edit kept = @kept.get(job.id) else {
+    @waiting.push(job)  // The folder is being read in this round, so this goes first in the next.
+    return
+  }
+
+  if job.route.depth >= kept.depth { return }
+  kept.depth = job.route.depth
+  for entry in copy kept.entries {
+    child = job.route.child(entry.name)
+
+    // Problems were reported when the folder was read.
+    if entry.target is not :problem(_) and not @skip.matches(child.path) {
+      @arrive(child, entry.target)
+    }
   }
 }
 
@@ -72,6 +104,10 @@ pub fn Registry.record(edit self, listing: Listing) {
     }
 
     @arrive(child, entry.target)
+  }
+
+  if @visited.max_depth is not none {
+    @kept[listing.job.id] = Kept { entries: listing.entries, depth: route.depth }
   }
 }
 

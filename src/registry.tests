@@ -75,6 +75,12 @@ test "a starting folder inside another gets its whole depth" {
   expect walk(tree, [("r", 1), ("r/a", 2)], 2).text() == "r r/a r/a/b r/a/b/c"
 }
 
+test "a shortcut to a starting folder doesn't cost it any depth" {
+  tree: Tree = [(1, "link", 2), (2, "a", 3), (3, "b", 4), (4, "too-deep", 100)]
+  far = each("x/y", "x/y/z")
+  expect walk(tree, [("r", 1), (far, 2)], 2).text() == "r r/link r/link/a {far}/a/b"
+}
+
 test "a folder that can't be read is listed and reported" {
   outcome = walk([(1, "a", 99), (1, "b", 100)], [("r", 1)])
   expect outcome.text() == "r r/a r/b"

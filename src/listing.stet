@@ -3,11 +3,15 @@ import system { FsError }
 import ./route { Route }
 import ./visited { ObjectId }
 
-// A folder to read, and the route by which the walk enters it.
-pub data Job { id: ObjectId, route: Route }
+// A folder to read, and the route by which the walk enters it. It's opened at `location`, since the
+// system follows only 40 links in one path, and the route may pass through more.
+pub data Job { id: ObjectId, route: Route, location: List<u8> }
 
 // What a name leads to. Anything but a folder counts as a file, even a link that isn't followed.
-pub type Target = file(ObjectId) | folder(ObjectId) | problem(Problem)
+pub type Target =
+  | file(ObjectId)
+  | folder(id: ObjectId, real_path: List<u8>?)  // only a followed link has a real path
+  | problem(Problem)
 
 pub type Problem =
   | folder_loop(listed_as: List<u8>)  // leads to a listed folder, and from there back to itself

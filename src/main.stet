@@ -43,7 +43,7 @@ fn walk_folders(options: Options, skip: Skip) -> Outcome {
   var registry = Registry.new(options.max_depth, skip)
   for folder in options.folders {
     route = Route.start(system.raw_name_bytes(folder.text()))
-    registry.arrive(route, reader.look_up_start(route.path))
+    registry.start_at(route, reader.look_up_start(route.path))
   }
 
   disk = Reader { follows_links: options.follow, skip }

@@ -81,6 +81,15 @@ test "a second route to a folder is skipped by its own path, and repeats no repo
   })
 }
 
+test "a route may pass through more links than the system follows at once" with scenarios {
+  files = List.filled_by(51, i => "d{i}/file")
+  links = List.filled_by(50, i => ("d{i}/n", "../d{i + 1}"))
+  with_tree(files.map(path => path[..]), links.map(link => (link.0[..], link.1[..])), () => {
+    expected = List.filled_by(51, i => "d0{"/n".repeat(i)}").map(path => "{path}\n{path}/file\n")
+    expect run_command("-L d0") == CommandResult { stdout: expected.join("") }
+  })
+}
+
 test "a name with a newline stays one item" with scenarios {
   with_tree(["r/a\nb"], () => {
     expect run_command("r") == CommandResult { stdout: "r\n\"r/a\\nb\"\n" }

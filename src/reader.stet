@@ -8,7 +8,8 @@ import ./route { join }
 import ./skip { Skip }
 import ./visited { ObjectId }
 
-const too_many_links = 40  // ELOOP
+const too_many_links = 40     // ELOOP
+const max_piece_bytes = 4000  // The system takes about 4,096 bytes of a path in one call.
 
 pub data Reader { follows_links: Bool, skip: Skip = Skip.new_empty() }
 
@@ -20,7 +21,7 @@ pub fn look_up_start(path: [u8]) -> Target {
 
 pub fn Reader.read(self, job: Job) -> Listing {
   {
-    folder = io.Folder.open_to_read(path_of(job.route.path))
+    folder = open_folder(job.location)
 
     // The path may lead somewhere else by now, even to a folder that has been read.
     if folder.stat() is not some(stat) or id_of(stat) != job.id {
@@ -33,14 +34,37 @@ pub fn Reader.read(self, job: Job) -> Listing {
   }
 }
 
+// Opens a folder at any depth, by going down a long path a piece at a time.
+fn open_folder(location: [u8]) -> io.Folder {
+  var done = end_of_piece(location)
+  var folder = io.Folder.open_to_read(path_of(location[..done]))
+  while done < location.size {
+    rest = location[done + 1..]
+    piece = rest[..end_of_piece(rest)]
+    folder = folder.subfolder(system.decode_file_name(piece))
+    done += 1 + piece.size
+  }
+
+  folder
+}
+
+// A name that's too long to cut is left whole, for the system to refuse.
+fn end_of_piece(path: [u8]) -> Size {
+  if path.size <= max_piece_bytes { return path.size }
+  path[..max_piece_bytes].find_last('/') else path.size
+}
+
 // Returns none if the name is skipped, or has been removed since the folder was listed.
 fn Reader.entry(self, job: Job, folder: io.Folder, name: Str) -> Entry? {
   raw_name = system.raw_name_bytes(name)
-  path = join(job.route.path, raw_name)
-  if @skip.matches(path) { return none }
+  if @skip.matches(join(job.route.path, raw_name)) { return none }
   target: Target = {
     stat = try folder.stat(name)
-    if stat.kind is :link and @follows_links { follow(path_of(path)) } else { target_of(stat) }
+    if stat.kind is :link and @follows_links {
+      follow(path_of(join(job.location, raw_name)))
+    } else {
+      target_of(stat)
+    }
   } catch e {
     :problem(:unreadable(e.reason))
   }
@@ -56,11 +80,28 @@ fn follow(link: Path) -> Target {
     return :problem(:link_cycle(file_details.link_target(link)))
   }
 
-  target_of(stat else return :problem(:broken_link(file_details.link_target(link))))
+  found = stat else return :problem(:broken_link(file_details.link_target(link)))
+  if found.kind is :folder {
+    :folder(id_of(found), usable_real_path(link, found))
+  } else {
+    target_of(found)
+  }
+}
+
+// Returns none if the link's folder can't be reached from the top, as when a folder above the
+// working one is closed. The folder is then opened through the link.
+fn usable_real_path(link: Path, folder: io.Stat) -> List<u8>? {
+  {
+    real_path = system.raw_name_bytes(io.real_path(link))
+    stat = try io.stat(path_of(real_path))
+    if stat.is_same_file(folder) { real_path } else { none }
+  } catch _ {
+    none
+  }
 }
 
 fn target_of(stat: io.Stat) -> Target {
-  if stat.kind is :folder { :folder(id_of(stat)) } else { :file(id_of(stat)) }
+  if stat.kind is :folder { :folder(id_of(stat), none) } else { :file(id_of(stat)) }
 }
 
 fn id_of(stat: io.Stat) -> ObjectId { ObjectId { device: stat.device, inode: stat.inode } }

@@ -5,8 +5,8 @@ import ./route { Route }
 with Fs, Disk, FileInfo, FileControl = FakeDisk.new()
 
 fn job_for(path: Str) -> Job {
-  :folder(id) = look_up_start(path) else panic("not a folder")
-  Job { id, route: Route.start(path) }
+  :folder(id, _) = look_up_start(path) else panic("not a folder")
+  Job { id, route: Route.start(path), location: path.bytes }
 }
 
 fn targets(path: Str, follows_links: Bool) -> List<Target> {
@@ -18,7 +18,7 @@ test "a followed link leads to its target's id, and any other is an object itsel
   file_details.make_symlink("..", "r/up")
   file_details.make_symlink("file", "r/link")
   file = look_up_start("r/file")
-  expect targets("r", true) == [file, file, look_up_start(".")]
+  expect targets("r", true) == [file, file, :folder(job_for(".").id, "/here".bytes)]
   expect targets("r", false) is [first, :file(link), :file(_)]
     and first == file
     and file != :file(link)
@@ -51,6 +51,14 @@ test "a folder that can't be read says why" {
   file_details.chmod("r", 0)
   expect Reader { follows_links: true }.read(job) == Listing { job, problem: :unreadable(:denied) }
   expect look_up_start("gone") == :problem(:unreadable(:missing))
+}
+
+test "a folder without a usable real path is left to be opened through its link" {
+  io.make_folders("r/a")
+  file_details.make_symlink("a", "r/b")
+  Disk.real_path.answer_next(:failed(:denied))
+  folder: Target = :folder(job_for("r/a").id, none)
+  expect targets("r", true) == [folder, folder]
 }
 
 test "a folder that a link has replaced isn't read" {

@@ -5,7 +5,7 @@
 // the last one's listings are all in, since no better path to its folders can turn up after that.
 import ./listing { Entry, Job, Listing, Problem, Target }
 import ./loops { Edge }
-import ./route { Route }
+import ./route { Route, join }
 import ./skip { Skip }
 import ./visited { ObjectId, Visited }
 
@@ -32,13 +32,17 @@ pub fn Registry.new(max_depth: Size?, take skip: Skip = Skip.new_empty()) -> Reg
   Registry { visited: Visited.new(max_depth), skip }
 }
 
-// Records where a route leads. Call it for every starting folder before asking for a job.
-pub fn Registry.arrive(edit self, take route: Route, target: Target) {
+// Call this for every starting folder before asking for a job.
+pub fn Registry.start_at(edit self, route: Route, target: Target) {
+  @arrive(route, route.path, target)
+}
+
+fn Registry.arrive(edit self, take route: Route, location: [u8], target: Target) {
   match target {
     :file(id) => @visited.offer(id, route)
-    :folder(id) => {
+    :folder(id, real_path) => {
       @visited.offer(id, route)
-      @waiting.push(Job { id, route })
+      @waiting.push(Job { id, route, location: real_path else location })
     }
     :problem(problem) => @findings.push(Finding { path: route.path, problem })
   }
@@ -85,7 +89,7 @@ fn Registry.revisit(edit self, take job: Job) {
 
     // Problems were reported when the folder was read.
     if entry.target is not :problem(_) and not @skip.matches(child.path) {
-      @arrive(child, entry.target)
+      @arrive(child, join(job.location, entry.name), entry.target)
     }
   }
 }
@@ -99,11 +103,11 @@ pub fn Registry.record(edit self, listing: Listing) {
   if listing.problem is some(problem) { @findings.push(Finding { path: route.path, problem }) }
   for entry in listing.entries {
     child = route.child(entry.name)
-    if entry.target is :folder(to) {
+    if entry.target is :folder(to, _) {
       @edges.push(Edge { from: listing.job.id, to, path: child.path })
     }
 
-    @arrive(child, entry.target)
+    @arrive(child, join(listing.job.location, entry.name), entry.target)
   }
 
   if @visited.max_depth is not none {

@@ -7,7 +7,7 @@ type Tree = List<(Int, Text, Int)>
 
 fn target_of(inode: Int) -> Target {
   id = ObjectId { device: 1, inode }
-  if inode >= 100 { :file(id) } else { :folder(id) }
+  if inode >= 100 { :file(id) } else { :folder(id, none) }
 }
 
 fn list(tree: Tree, job: Job) -> Listing {
@@ -20,7 +20,7 @@ fn list(tree: Tree, job: Job) -> Listing {
 fn walk(tree: Tree, starts: [(Str, Int)], max_depth: Size? = none) -> Outcome {
   outcomes = [false, true].map(is_reversed => {
     var registry = Registry.new(max_depth), read = Set<Int>()
-    for (path, inode) in starts { registry.arrive(Route.start(path), target_of(inode)) }
+    for (path, inode) in starts { registry.start_at(Route.start(path), target_of(inode)) }
     while not registry.is_finished() {
       var jobs = List<Job>()
       while registry.next_job() is some(job) { jobs.push(job) }
@@ -113,8 +113,8 @@ test "a link above the starting folder is reported where it comes back in" {
 test "a round waits for the slowest reader of the one before" {
   tree: Tree = [(1, "x", 3), (2, "x", 3)]
   var registry = Registry.new(none)
-  registry.arrive(Route.start("a"), target_of(1))
-  registry.arrive(Route.start("b"), target_of(2))
+  registry.start_at(Route.start("a"), target_of(1))
+  registry.start_at(Route.start("b"), target_of(2))
   fast = registry.next_job() else panic("no job")
   slow = registry.next_job() else panic("no job")
   registry.record(list(tree, fast))

@@ -40,7 +40,7 @@ const tangle_paths =
 
 fn walk_tangle(readers: ReaderCount, delay: concurrent fn() -> Duration) -> Text {
   var registry = Registry.new(none)
-  registry.arrive(Route.start("r"), reader.look_up_start("r"))
+  registry.start_at(Route.start("r"), reader.look_up_start("r"))
   outcome = run(registry, readers, job => {
     stat = io.stat(system.any_path(job.route.path.utf8_lossy())) catch _ { none }
     Reads.begin(stat?.inode else panic("a job's folder is missing"))

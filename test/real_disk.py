@@ -1,0 +1,65 @@
+#!/usr/bin/env python3
+"""Tries the built program, $PROGRAM, on what only a real disk shows. It runs in an empty folder."""
+import os
+import subprocess
+
+
+def walk(*arguments):
+    done = subprocess.run([os.environ["PROGRAM"], "-0", *arguments], capture_output=True, timeout=100)
+    return done.returncode, done.stdout.split(b"\0")[:-1], done.stderr.decode().splitlines()
+
+
+def touch(path):
+    os.close(os.open(path, os.O_CREAT))
+
+
+def test_links():
+    os.makedirs("links/a")
+    touch("links/a/file")
+    os.link("links/a/file", "links/hard")
+    os.mkfifo("links/pipe")
+    for name, target in [("a/up", ".."), ("bad", "gone"), ("null", "/dev/null"), ("self", "self")]:
+        os.symlink(target, f"links/{name}")
+    assert walk("-L", "links") == (
+        0,
+        [b"links", b"links/a", b"links/hard", b"links/null", b"links/pipe"],
+        ["loop: links/a/up -> links", "broken link: links/bad -> gone", "link cycle: links/self -> self"],
+    )
+
+
+def test_names_that_are_not_utf8():
+    # As bytes 0x80 sorts before é, though its escape in a Text sorts after.
+    os.makedirs(b"\xff/\x80")
+    touch(b"\xff/\x80/\xfe")
+    os.symlink(b"\x80", b"\xff/\xc3\xa9")
+    assert walk("-L", b"\xff") == (0, [b"\xff", b"\xff/\x80", b"\xff/\x80/\xfe"], [])
+
+
+def test_long_chain_of_links():
+    for i in range(3000):
+        os.makedirs(f"chain/{i}")
+        os.symlink(f"../{(i + 1) % 3000}", f"chain/{i}/n")
+    paths = [b"chain/0" + b"/n" * i for i in range(3000)]
+    assert walk("-L", "chain/0") == (0, paths, [f"loop: chain/0{'/n' * 3000} -> chain/0"])
+
+
+def test_tree_deeper_than_a_path_can_be():
+    top, name = os.getcwd(), "x" * 100
+    for folder in ["deep"] + [name] * 100:
+        os.mkdir(folder)
+        os.chdir(folder)
+    os.symlink("..", "up")
+    os.chdir(top)
+    paths = [b"deep" + f"/{name}".encode() * i for i in range(101)]
+    link = paths[-1] + b"/up"
+    assert walk("deep") == (0, paths + [link], [])
+
+    # The system can't follow a link by so long a path, and the run has to say so.
+    complaint = f"can't read: {link.decode()}: the path or the operation is invalid"
+    assert walk("-L", "deep") == (1, paths, [complaint])
+    subprocess.run(["rm", "-r", "deep"], check=True)
+
+
+for test_name, test in list(globals().items()):
+    if test_name.startswith("test_"):
+        test()

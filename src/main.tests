@@ -113,3 +113,25 @@ test "a reader that goes away ends the tool with 141" with scenarios {
     expect process.wait_for_exit(1m) == 141
   })
 }
+
+test "whichever call on the disk fails, the list is whole or the run says what it missed"
+    with scenarios {
+  with_tree(["r/a/file", "r/b", "out/other"], [("r/out", "../out")], () => {
+    failing_call = each(0..30)
+    scenarios.main_host().edit_disk(disk => { disk.failing_calls = [failing_call] })
+    result = run_command("-L -j 2 r")
+    whole: List<Text> = ["r", "r/a", "r/a/file", "r/b", "r/out", "r/out/other"]
+    if failing_call == 0 { expect result.exit_code == 1 }
+    if failing_call == 29 { expect result.exit_code == 0 }  // So every call has had its turn.
+    if result.exit_code == 0 {
+      expect result == CommandResult { stdout: whole.join("\n") + "\n" }
+      return
+    }
+
+    expect result.exit_code == 1 and result.stderr.lines().size == 1
+    (missed, _) = (result.stderr.strip_prefix("can't read: ") else panic("no complaint")).cut(':')
+    listed = result.stdout.lines()
+    expect listed.all(path => whole.has(path))
+    expect whole.all(path => listed.has(path) or path.starts_with(missed))
+  })
+}

@@ -1,0 +1,49 @@
+#!/usr/bin/env python3
+"""Runs the built program, $PROGRAM, on real threads over a large tangle. It runs in an empty folder."""
+import os
+import random
+import subprocess
+
+
+def make_tangle():
+    """Makes 5,000 folders, 50,000 files, and 10,000 links among them."""
+    rng = random.Random(1)
+    folders, files = ["top"], []
+    os.mkdir("top")
+    for i in range(5000):
+        folders.append(f"{rng.choice(folders)}/d{i}")
+        os.mkdir(folders[-1])
+    for i in range(50000):
+        files.append(f"{rng.choice(folders)}/f{i}")
+        os.close(os.open(files[-1], os.O_CREAT))
+    for i in range(5000):
+        os.symlink(os.path.abspath(rng.choice(folders)), f"{rng.choice(folders)}/s{i}")
+        os.link(rng.choice(files), f"{rng.choice(folders)}/h{i}")
+    return len(folders) + len(files)
+
+
+def plain_walk():
+    seen, listed, level = set(), [], ["top"]
+    while level:
+        below = []
+        for path in sorted(level):
+            stat = os.stat(path)
+            if (stat.st_dev, stat.st_ino) not in seen:
+                seen.add((stat.st_dev, stat.st_ino))
+                listed.append(path)
+                if os.path.isdir(path):
+                    below += [f"{path}/{name}" for name in os.listdir(path)]
+        level = below
+    return sorted(listed)
+
+
+count = make_tangle()
+expected = plain_walk()
+assert len(expected) == count
+reports = set()
+for readers in ["1", "4", "4", "255"]:
+    command = [os.environ["PROGRAM"], "-L", "-j", readers, "top"]
+    done = subprocess.run(command, capture_output=True, text=True, timeout=100, check=True)
+    assert done.stdout.splitlines() == expected, f"the list is wrong with {readers} readers"
+    reports.add(done.stderr)
+assert len(reports) == 1 and reports.pop().startswith("loop: ")

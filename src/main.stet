@@ -55,17 +55,12 @@ fn walk_folders(options: Options, skip: Skip) -> Outcome {
 }
 
 fn print_paths(paths: [List<u8>], ends_with_nul: Bool) {
-  io.with_stdout(
-    add => for path in paths {
-      add(
-        if ends_with_nul {
-          concat([path, "\0"])
-        } else {
-          concat([output.quote_if_needed(path), "\n"])
-        }
-      )
+  io.with_stdout(add => {
+    for path in paths {
+      add(if ends_with_nul { path } else { output.quote_if_needed(path) })
+      add(if ends_with_nul { "\0" } else { "\n" })
     }
-  )
+  })
 }
 
 fn main() -> u8 {

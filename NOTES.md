@@ -16,3 +16,15 @@
 4. The output is the same however many readers there are, and whichever of them is fastest.
 5. No folder is read twice, so the walk ends whatever the links do.
 6. No path deeper than the limit is listed.
+
+## Other rules
+- A starting folder is followed if it's a link, even without `--follow`, and is never skipped. If
+  it's a file, it's listed. Its doubled and trailing slashes are dropped.
+- With a depth limit, each starting folder gets its whole depth. If a folder's shortest path comes
+  from another starting folder and runs into the limit, what's deeper is listed by the longer path,
+  and the folders on that path may be listed under other names.
+- A name that's removed during the walk may be left out with no report. A folder that's removed or
+  replaced after it was found, and before it's read, is listed and reported as unreadable.
+- A listed path may be longer, or pass through more links, than the system accepts in one call. A
+  link that's more than about 4,096 bytes down a path of real folders can't be followed, and is
+  reported as unreadable.

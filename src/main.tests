@@ -35,6 +35,57 @@ test "a start may be a link, a file, a repeat or inside another" with scenarios 
   })
 }
 
+// Runs a test's commands where `home` holds a link to a folder, and `work` a link to a file.
+fn with_home(scene: fn()) {
+  links = [("home/data", "../disk"), ("work/pic", "../disk/photo")]
+  with_tree(["home/note", "disk/photo", "work/todo"], links, scene)
+}
+
+test "a link that's both a start and a name in another start is printed once" with scenarios {
+  with_home(() => {
+    whole = "home\nhome/data\nhome/data/photo\nhome/note\n"
+    for arguments in ["home home/data", "home/data home", "-d 1 home home/data"] {
+      expect run_command(arguments) == CommandResult { stdout: whole }
+    }
+
+    expect run_command("-0 home home/data") == CommandResult { stdout: whole.replace("\n", "\0") }
+    expect run_command("work work/pic") == CommandResult { stdout: "work\nwork/pic\nwork/todo\n" }
+  })
+}
+
+test "a link and what it leads to are both printed if their paths differ" with scenarios {
+  with_home(() => {
+    expect run_command("home home/data disk")
+      == CommandResult { stdout: "disk\ndisk/photo\nhome\nhome/data\nhome/note\n" }
+    expect run_command("home ./home/data")
+      == CommandResult { stdout: "./home/data\n./home/data/photo\nhome\nhome/data\nhome/note\n" }
+  })
+}
+
+test "a start inside another is printed once, however it's spelled" with scenarios {
+  with_tree(["home/note", "home/data/photo"], () => {
+    whole = "home\nhome/data\nhome/data/photo\nhome/note\n"
+    for arguments in ["home home/data", "home/note home home/note", "./home/data home"] {
+      expect run_command(arguments) == CommandResult { stdout: whole }
+    }
+
+    expect run_command("-0 home/data/ home home//data")
+      == CommandResult { stdout: whole.replace("\n", "\0") }
+  })
+}
+
+test "a start inside another is walked past the other's depth limit and patterns" with scenarios {
+  with_tree(["home/note", "home/data/photo", "home/data/old/scan", "home/docs/cv"], () => {
+    expect run_command("-d 1 home home/data") == CommandResult {
+      stdout: "home\nhome/data\nhome/data/old\nhome/data/photo\nhome/docs\nhome/note\n",
+    }
+
+    expect run_command("-s 'd*' home home/data") == CommandResult {
+      stdout: "home\nhome/data\nhome/data/old\nhome/data/old/scan\nhome/data/photo\nhome/note\n",
+    }
+  })
+}
+
 test "links that lead nowhere are reported, and the run succeeds" with scenarios {
   with_tree(["r/file"], [("r/a", "b"), ("r/b", "a"), ("r/c", "gone")], () => {
     expect run_command("-L r") == CommandResult {

@@ -27,6 +27,14 @@ def test_links():
     )
 
 
+def test_link_as_a_start_inside_another():
+    for path in ["home/note", "disk/photo"]:
+        os.mkdir(os.path.dirname(path))
+        touch(path)
+    os.symlink("../disk", "home/data")
+    assert walk("home", "home/data") == (0, [b"home", b"home/data", b"home/data/photo", b"home/note"], [])
+
+
 def test_names_that_are_not_utf8():
     # As bytes 0x80 sorts before é, though its escape in a Text sorts after.
     os.makedirs(b"\xff/\x80")

@@ -18,18 +18,38 @@ type LinkName = a | c | e
 type SkippedName = a | b | f
 type Link = to_folder(FolderNumber) | to_file(FileNumber) | hard(FileNumber) | broken
 
+// A start is a folder, or up to two names below one, which may be files or links. Each number picks
+// one of the names that are there.
+data Start { folder: FolderNumber, below: (u8?, u8?) }
+
 data Run {
   links: List<(FolderNumber, LinkName, Link)>,
-  start: FolderNumber,
-  more_starts: (FolderNumber?, FolderNumber?),
+  start: Start,
+  more_starts: (Start?, Start?),
   follows: Bool,
   limit: Limit?,
   skipped: SkippedName?,
   readers: Readers,
 }
 
-fn Run.starts(self) -> List<Text> {
-  [some(@start), @more_starts.0, @more_starts.1].filter_map(number => folders[try number])
+// Returns each start's path and its object, or none if it's a broken link.
+fn Run.starts(self) -> List<(Text, Text?)> {
+  [some(@start), @more_starts.0, @more_starts.1].filter_map(start => @locate(try start))
+}
+
+// A start's links are always followed, and its names are never skipped.
+fn Run.locate(self, start: Start) -> (Text, Text?) {
+  unfiltered = Run { ..self, follows: true, skipped: none }
+  var path = folders[start.folder], object = some(folders[start.folder])
+  for pick in [start.below.0, start.below.1].filter_map(pick => pick) {
+    names = unfiltered.names_in(object else break)
+    if names.is_empty() { break }
+    (name, target) = names[pick % names.size]
+    path = "{path}/{name}"
+    object = target
+  }
+
+  (path, object)
 }
 
 // If two links have the same path, the last one counts.
@@ -63,9 +83,12 @@ fn Run.names_in(self, folder: Str) -> List<(Text, Text?)> {
 }
 
 // Returns the best path to each object, among all that are at most `limit` names below a start.
-fn Run.best_paths(self, from: [Text], limit: Int) -> Map<Text, Text> {
+fn Run.best_paths(self, limit: Int) -> Map<Text, Text> {
   var best = Map<Text, Text>()
-  for start in from { @try_paths(start, [start], limit, edit best) }
+  for (path, target) in @starts() {
+    if target is some(object) { @try_paths(path, [object], limit, edit best) }
+  }
+
   best
 }
 
@@ -84,9 +107,10 @@ fn Run.try_paths(self, path: Text, trail: List<Text>, levels: Int, edit best: Ma
 
 fn Run.expected(self) -> CommandResult {
   limit = @limit else 99
-  listed = @best_paths(@starts(), limit)
-  entered = @best_paths(@starts(), limit - 1)
-  var report = List<(Text, Text)>()
+  listed = @best_paths(limit)
+  entered = @best_paths(limit - 1)
+  missing = Set.of(@starts().filter(start => start.1 is none).map(start => start.0))
+  var report = missing.map(path => (path, "can't read: {path}: no such file or folder\n"))
   for folder, folder_path in entered {
     for (name, target) in @names_in(folder) {
       path = "{folder_path}/{name}"
@@ -101,9 +125,12 @@ fn Run.expected(self) -> CommandResult {
     }
   }
 
+  // A link and what it leads to may have the same path, which then stands for both.
+  paths = Set.of(listed.values())
   CommandResult {
-    stdout: listed.values().sorted().map(path => "{path}\n").join(""),
-    stderr: report.sorted().map(line => line.1).join(""),
+    exit_code: if missing.is_empty() { 0 } else { 1 },
+    stdout: paths.keys().sorted().map(path => "{path}\n").join(""),
+    stderr: report.sorted_by(line => line.0[..]).map(line => line.1).join(""),
   }
 }
 
@@ -132,7 +159,7 @@ fn Run.make_links(self) {
 }
 
 fn Run.arguments(self) -> Text {
-  var words = @starts() + ["-j {@readers}"]
+  var words = @starts().map(start => start.0) + ["-j {@readers}"]
   if @follows { words.push("-L") }
   if @limit is some(limit) { words.push("-d {limit}") }
   if @skipped is some(name) { words.push("-s {name.name}") }

@@ -41,3 +41,13 @@ pub fn report_line(finding: Finding) -> List<u8> {
 expect quote_if_needed(`a b/é\"`) == `a b/é\"`.bytes
 expect quote_if_needed("a\n\t\u{1b}\u{7f}\\\"") == `"a\n\t\033\177\\\""`.bytes
 expect quote_if_needed(`"a`) == `"\"a"`.bytes
+
+test "different paths are never printed as the same line" {
+  var paths: List<List<u8>> = [[]]
+  for _ in 0..5 {
+    paths = paths.flat_map(path => "\"\\n\n0\0".bytes.map(byte => path + [byte]))
+    paths.push([])
+  }
+
+  expect Set.of(paths.map(path => quote_if_needed(path))).size == paths.size
+}

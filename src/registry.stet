@@ -12,7 +12,11 @@ import ./visited { ObjectId, Visited }
 pub data Finding { path: List<u8>, problem: Problem }
 
 // The result of a walk. Both lists are sorted by path.
-pub data Outcome { paths: List<List<u8>>, findings: List<Finding> }
+pub type Outcome { pub readonly paths: List<List<u8>>, pub readonly findings: List<Finding> }
+  // No path is in the list twice.
+  claim every i in 0..@paths.size {
+    every j in 0..i { @paths[j] != @paths[i] }
+  }
 
 // A folder's entries, and the least depth from which the walk has gone through them.
 data Kept { entries: List<Entry>, depth: Size }

@@ -16,6 +16,8 @@
 4. The output is the same however many readers there are, and whichever of them is fastest.
 5. No folder is read twice, so the walk ends whatever the links do.
 6. No path deeper than the limit is listed.
+7. No path is listed twice, whatever the starting folders and options. Where a link and what it leads
+   to would have the same path, that path stands for both. Where their paths differ, both are listed.
 
 ## Other rules
 - A starting folder is followed if it's a link, even without `--follow`, and is never skipped. If

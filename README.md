@@ -28,6 +28,10 @@ disks. Several readers list folders in parallel, and the output is the same whic
 device and inode, gets the path found with the fewest components, and a tie goes to the one that
 sorts first. A path that has a control character, or begins with `"`, is quoted as in C.
 
+No path is printed twice. A link that's given as a starting folder is always followed, so
+`treewalk home home/data` follows the link `home/data` and no others. That path is printed once, and
+stands for both the link and what it leads to.
+
 **A pattern** is a shell glob, with `**` and `{a,b}`. With no slash it's matched against each name,
 and otherwise against the whole path as it would be printed, as in `demo/a/*.o` or `**/a/*.o`. It
 skips paths and not objects, so a file that a link also leads to can still be listed by that name.
@@ -49,16 +53,19 @@ The list is held in memory. On four cores, a million cached files took 2 to 3 s 
 
 ## What's proved, and what's tested
 These are proved of the visited set (src/visited.stet), for any paths that it's offered, in any order:
-- Its sorted list has exactly one path for each object that was offered within the depth limit.
+- It keeps exactly one path for each object that was offered within the depth limit.
 - That path is one that was offered for the object, and no other within the limit has fewer
   components, or has as many and sorts before it.
+- Its list is sorted, has every path that it kept and no others, and has none twice.
 - No path in the list is deeper than the limit.
 - It never gives out the same folder to be read twice.
 
-It's also proved that quoting leaves no newline in a path.
+It's also proved that the list that a walk returns has no path twice, and that quoting leaves no
+newline in a path.
 
 The rest is only tested: that the walk offers every path that it should and reads only the folders
 that it's given, building paths and counting a starting folder's components, reading the disk,
-skipping, the report and printing. The tests compare the whole program with a model that tries every
-path, check at every step of simulated schedules that no inode was read twice, fail each call on the
-disk in turn, and run the built program on real trees.
+skipping, the report and printing, including that quoting keeps different paths apart. The tests
+compare the whole program with a model that tries every path, check at every step of simulated
+schedules that no inode was read twice, fail each call on the disk in turn, and run the built program
+on real trees.

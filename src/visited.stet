@@ -56,10 +56,14 @@ pub fn Visited.claim_folder(edit self, id: ObjectId, depth: Size) -> Bool {
   @claimed.add(id)
 }
 
-// Returns each object's path, sorted bytewise.
+// Returns the objects' paths, sorted bytewise. Two objects can have the same one, as when a link is
+// followed as a starting folder and also found in another. That path then stands for both.
 pub fn Visited.paths(self) -> List<List<u8>> {
-  claim is_permutation(result, @best.values().map(route => route.path))
-  claim result.is_sorted()
+  claim every _, route in @best { result.has(route.path) }
+  claim every path in result { @best.values().any(route => route.path == path) }
+  claim every i in 1..result.size { result[i - 1] < result[i] }
 
-  @best.values().map(route => route.path).sorted()
+  var paths = @best.values().map(route => route.path).sorted()
+  paths.dedup()
+  paths
 }

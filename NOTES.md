@@ -1,17 +1,13 @@
 # Notes
 
 ## Open questions
-- **Which paths count as "found"?** A folder is read once, so what it holds is found under the
-  folder's own listed path. If `lib-old` is a link to `lib`, the list has `lib` and `lib/x`, although
-  `lib-old/x` sorts before `lib/x`.
-- **Where are components and depth counted from?** Components are the names in the whole path as
-  it's printed, including those of the starting folder, and `.` and `..` are names too. Depth is
-  counted from the starting folder, which is at depth 0.
+None.
 
 ## Rules that must always hold
 1. No file or folder is listed twice, however many names it has.
 2. Nothing is left out silently: what's within the depth limit and isn't skipped is listed, or the
-   run says what it couldn't read and exits with 1.
+   run says what it couldn't read and exits with 1. A name that's skipped under its folder's listed
+   path is skipped under that folder's other paths too.
 3. Each one is listed by the shortest path found, and a tie goes to the path that sorts first bytewise.
 4. The output is the same however many readers there are, and whichever of them is fastest.
 5. No folder is read twice, so the walk ends whatever the links do.
@@ -20,6 +16,8 @@
    to would have the same path, that path stands for both. Where their paths differ, both are listed.
 
 ## Other rules
+- Components are the names in the whole path as it's printed, including those of the starting folder,
+  and `.` and `..` are names too. Depth is counted from the starting folder, which is at depth 0.
 - A starting folder is followed if it's a link, even without `--follow`, and is never skipped. If
   it's a file, it's listed. Its doubled and trailing slashes are dropped.
 - With a depth limit, each starting folder gets its whole depth. If a folder's shortest path comes

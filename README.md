@@ -26,7 +26,9 @@ disks. Several readers list folders in parallel, and the output is the same whic
 
 **The list** goes to standard output when the walk ends, sorted bytewise. An object, known by its
 device and inode, gets the path found with the fewest components, and a tie goes to the one that
-sorts first. A path that has a control character, or begins with `"`, is quoted as in C.
+sorts first. What a folder holds is found under the folder's own listed path, so if `lib-old` is a
+link to `lib`, the list has `lib/x` and not `lib-old/x`. A path that has a control character, or
+begins with `"`, is quoted as in C.
 
 No path is printed twice. A link that's given as a starting folder is always followed, so
 `treewalk home home/data` follows the link `home/data` and no others. That path is printed once, and
@@ -35,6 +37,11 @@ stands for both the link and what it leads to.
 **A pattern** is a shell glob, with `**` and `{a,b}`. With no slash it's matched against each name,
 and otherwise against the whole path as it would be printed, as in `demo/a/*.o` or `**/a/*.o`. It
 skips paths and not objects, so a file that a link also leads to can still be listed by that name.
+
+A pattern with a slash sees only the paths that are found, which sets two limits. If `site/current`
+links to `releases/v2`, then `treewalk --follow site` reads that folder only as `site/current`, so:
+- The pattern `site/releases/v2/cache` doesn't keep out `site/current/cache`.
+- The pattern `site/current/cache` leaves that folder out under both names.
 
 **The report** goes to standard error, sorted by path.
 

@@ -123,6 +123,17 @@ test "what's skipped isn't entered or reported, but may be listed by another nam
   )
 }
 
+test "a pattern with a slash sees only the paths that are found" with scenarios {
+  files = ["site/releases/v2/cache/page", "site/releases/v2/index"]
+  with_tree(files, [("site/current", "releases/v2")], () => {
+    cache = "site/current/cache\nsite/current/cache/page\n"
+    expect run_command("--follow -s site/releases/v2/cache site")
+      == CommandResult { stdout: "site\nsite/current\n{cache}site/current/index\nsite/releases\n" }
+    expect run_command("--follow -s site/current/cache site")
+      == CommandResult { stdout: "site\nsite/current\nsite/current/index\nsite/releases\n" }
+  })
+}
+
 test "a second route to a folder is skipped by its own path, and repeats no report" with scenarios {
   with_tree(["r/file", "x/y/a/b", "x/y/c/d"], [("r/link", "../x/y"), ("x/y/bad", "gone")], () => {
     expect run_command("-L -d 2 -s x/y/c r x/y") == CommandResult {

@@ -1,5 +1,7 @@
 // These tests run the real main on a simulated machine.
 import file_details
+import system { FakeStdout }
+import unix { FakeStderr }
 import server/scenarios { CommandResult, run_command, start_command }
 
 // Runs a test's commands on a machine that has these empty files, and these links with their
@@ -173,6 +175,31 @@ test "a reader that goes away ends the tool with 141" with scenarios {
     process = start_command("r")
     process.close_output()
     expect process.wait_for_exit(1m) == 141
+  })
+}
+
+fn main_losing_the_list() -> u8 {
+  with Stdout, Console = FakeStdout { lost: true } { main() }
+}
+
+fn main_losing_the_report() -> u8 {
+  with Stderr = FakeStderr { fails: true } { main() }
+}
+
+test "a list that can't be written exits with 3, even if it had a gap" with scenarios {
+  scenarios.run(main_losing_the_list, autostart: false, files: [("r/file", "".bytes)], () => {
+    for arguments in ["r", "-0 r", "r gone"] {
+      result = run_command(arguments)
+      expect result.exit_code == 3
+      expect result.stderr.starts_with("treewalk: the list is incomplete: ")
+    }
+  })
+}
+
+test "a report that can't be written exits with 3, unless it's empty" with scenarios {
+  scenarios.run(main_losing_the_report, autostart: false, files: [("r/file", "".bytes)], () => {
+    expect run_command("r gone") == CommandResult { exit_code: 3, stdout: "r\nr/file\n" }
+    expect run_command("r") == CommandResult { stdout: "r\nr/file\n" }
   })
 }
 

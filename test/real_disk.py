@@ -68,6 +68,19 @@ def test_tree_deeper_than_a_path_can_be():
     subprocess.run(["rm", "-r", "deep"], check=True)
 
 
+def test_output_to_a_full_disk():
+    os.mkdir("full")
+    os.symlink("gone", "full/bad")
+    command = [os.environ["PROGRAM"], "-L", "full"]
+    with open("/dev/full", "wb") as full:
+        done = subprocess.run(command, stdout=full, stderr=subprocess.PIPE, timeout=100)
+        complaint = b'treewalk: the list is incomplete: "standard output": the disk is full\n'
+        assert (done.returncode, done.stderr) == (3, complaint)
+
+        done = subprocess.run(command, stdout=subprocess.PIPE, stderr=full, timeout=100)
+        assert (done.returncode, done.stdout) == (3, b"full\n")
+
+
 for test_name, test in list(globals().items()):
     if test_name.startswith("test_"):
         test()

@@ -3,20 +3,24 @@ import file_details
 import system { FakeStdout }
 import unix { FakeStderr }
 import server/scenarios { CommandResult, run_command, start_command }
+import ./many_disks { ManyDisks }
 
 // Runs a test's commands on a machine that has these empty files, and these links with their
 // targets.
 fn with_tree(files: [Str], links: [(Str, Str)] = [], scene: fn()) {
   scenarios.run(main, autostart: false, files: files.map(path => (path, "".bytes)), () => {
-    scenarios.main_host().edit_disk(disk => {
-      with Fs, Disk, FileInfo, unix.FileControl = edit disk {
-        for (at, target) in links {
-          file_details.make_symlink(system.any_path(target), system.any_path(at))
-        }
-      }
-    })
-
+    make_links(links)
     scene()
+  })
+}
+
+fn make_links(links: [(Str, Str)]) {
+  scenarios.main_host().edit_disk(disk => {
+    with Fs, Disk, FileInfo, unix.FileControl = edit disk {
+      for (at, target) in links {
+        file_details.make_symlink(system.any_path(target), system.any_path(at))
+      }
+    }
   })
 }
 
@@ -101,6 +105,23 @@ test "a loop is reported, and the run succeeds" with scenarios {
   with_tree(["r/a/file"], [("r/a/up", "..")], () => {
     expect run_command("-L r")
       == CommandResult { stdout: "r\nr/a\nr/a/file\n", stderr: "loop: r/a/up -> r\n" }
+  })
+}
+
+fn main_on_many_disks() -> u8 {
+  with Fs, Disk, FileInfo = ManyDisks {} { main() }
+}
+
+test "the same inode on another disk is another object, and no loop" with scenarios {
+  files = ["r/a/file", "r/b/file", "out/deep/file"].map(path => (path, "".bytes))
+  scenarios.run(main_on_many_disks, autostart: false, files: files, () => {
+    make_links([("r/a/to-b", "../b"), ("r/b/out", "../../out"), ("out/back", "../r/b")])
+    near = "r\nr/a\nr/a/file\nr/b\nr/b/file\nr/b/out\n"
+    expect run_command("-L -d 2 r") == CommandResult { stdout: near }
+    expect run_command("-L r") == CommandResult {
+      stdout: "{near}r/b/out/deep\nr/b/out/deep/file\n",
+      stderr: "loop: r/b/out/back -> r/b\n",
+    }
   })
 }
 

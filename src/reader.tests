@@ -1,5 +1,6 @@
 import system { FakeDisk }
 import unix { FileControl }
+import ./many_disks { ManyDisks }
 import ./route { Route }
 
 with Fs, Disk, FileInfo, FileControl = FakeDisk.new()
@@ -68,4 +69,15 @@ test "a folder that a link has replaced isn't read" {
   io.rename("r", "moved")
   file_details.make_symlink("other", "r")
   expect Reader { follows_links: false }.read(job) == Listing { job, problem: :replaced }
+}
+
+test "nor is one that has been replaced by the same inode on another disk" {
+  Fs.files["other/file"] = []
+  io.make_folders("r")
+  job = with Fs, Disk, FileInfo = ManyDisks {} { job_for("r") }
+  io.rename("r", "moved")
+  io.rename("other", "r")
+  with Fs, Disk, FileInfo = ManyDisks {} {
+    expect Reader { follows_links: false }.read(job) == Listing { job, problem: :replaced }
+  }
 }

@@ -68,6 +68,15 @@ def test_tree_deeper_than_a_path_can_be():
     subprocess.run(["rm", "-r", "deep"], check=True)
 
 
+def test_same_inode_on_other_disks():
+    # On Linux each of these is usually inode 1 of its own disk. Their contents aren't read.
+    os.mkdir("disks")
+    names = [name for name in ["dev", "proc", "sys"] if os.path.ismount(f"/{name}")]
+    for name in names:
+        os.symlink(f"/{name}", f"disks/{name}")
+    assert walk("-L", "-d", "1", "disks") == (0, [b"disks"] + [f"disks/{name}".encode() for name in names], [])
+
+
 def test_output_to_a_full_disk():
     os.mkdir("full")
     os.symlink("gone", "full/bad")

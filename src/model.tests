@@ -16,7 +16,20 @@ type Limit = Size where it <= 4
 type Readers = Int where 1 <= it <= 4
 type LinkName = a | c | e
 type SkippedName = a | b | f
-type Link = to_folder(FolderNumber) | to_file(FileNumber) | hard(FileNumber) | broken
+
+type Link =
+  | to_folder(FolderNumber)
+  | to_file(FileNumber)
+  | to_link(u8)  // picks one of the links, which may be this one
+  | hard(FileNumber)
+  | broken
+
+// Where a name leads.
+type End = object(Text) | nothing | cycle
+
+fn End.reached(self) -> Text? {
+  if self is :object(object) { object } else { none }
+}
 
 // A start is a folder, or up to two names below one, which may be files or links. Each number picks
 // one of the names that are there.
@@ -32,24 +45,24 @@ data Run {
   readers: Readers,
 }
 
-// Returns each start's path and its object, or none if it's a broken link.
-fn Run.starts(self) -> List<(Text, Text?)> {
+// Returns each start's path, and where it leads.
+fn Run.starts(self) -> List<(Text, End)> {
   [some(@start), @more_starts.0, @more_starts.1].filter_map(start => @locate(try start))
 }
 
 // A start's links are always followed, and its names are never skipped.
-fn Run.locate(self, start: Start) -> (Text, Text?) {
+fn Run.locate(self, start: Start) -> (Text, End) {
   unfiltered = Run { ..self, follows: true, skipped: none }
-  var path = folders[start.folder], object = some(folders[start.folder])
+  var path = folders[start.folder], end = End.object(folders[start.folder])
   for pick in [start.below.0, start.below.1].filter_map(pick => pick) {
-    names = unfiltered.names_in(object else break)
+    names = unfiltered.names_in(end.reached() else break)
     if names.is_empty() { break }
     (name, target) = names[pick % names.size]
     path = "{path}/{name}"
-    object = target
+    end = target
   }
 
-  (path, object)
+  (path, end)
 }
 
 // If two links have the same path, the last one counts.
@@ -59,24 +72,41 @@ fn Run.links_by_path(self) -> Map<Text, Link> {
   by_path
 }
 
-// Returns the names in a folder that aren't skipped, each with its object, or none if it's broken.
-fn Run.names_in(self, folder: Str) -> List<(Text, Text?)> {
-  var objects = Map<Text, Text?>()
-  for path in folders + files { objects[path] = some(path) }
-  for path, link in @links_by_path() {
-    objects[path] = match link {
-      :hard(file) => some(files[file])
-      _ if not @follows => some(path)
-      :to_folder(number) => some(folders[number])
-      :to_file(file) => some(files[file])
-      :broken => none
-    }
-  }
+fn Run.picked_link(self, pick: u8) -> Text {
+  paths = @links_by_path().keys()
+  paths[pick % paths.size]
+}
 
-  var names = List<(Text, Text?)>()
-  for path, object in objects {
+// Returns what the symbolic link at this path holds.
+fn Run.link_text(self, path: Text) -> Text {
+  match @links_by_path()[path] {
+    :to_folder(number) => "/here/{folders[number]}"
+    :to_file(file) | :hard(file) => "/here/{files[file]}"
+    :to_link(pick) => "/here/{@picked_link(pick)}"
+    :broken => "gone"
+  }
+}
+
+// `passed` has the links that led here.
+fn Run.follow(self, path: Text, passed: List<Text> = []) -> End {
+  if passed.has(path) { return :cycle }
+  match @links_by_path()[path] {
+    :to_folder(number) => :object(folders[number])
+    :to_file(file) | :hard(file) => :object(files[file])
+    :to_link(pick) => @follow(@picked_link(pick), passed + [path])
+    :broken => :nothing
+  }
+}
+
+// Returns the names in a folder that aren't skipped, and where each leads.
+fn Run.names_in(self, folder: Str) -> List<(Text, End)> {
+  var names = List<(Text, End)>()
+  links = @links_by_path()
+  for path in folders + files + links.keys() {
     (parent, some(name)) = path.cut_last('/') else continue
-    if parent == folder and name != @skipped?.name { names.push((name, object)) }
+    if parent != folder or name == @skipped?.name { continue }
+    is_followed = links.get(path) is some(link) and (@follows or link is :hard(_))
+    names.push((name, if is_followed { @follow(path) } else { :object(path) }))
   }
 
   names
@@ -86,7 +116,7 @@ fn Run.names_in(self, folder: Str) -> List<(Text, Text?)> {
 fn Run.best_paths(self, limit: Int) -> Map<Text, Text> {
   var best = Map<Text, Text>()
   for (path, target) in @starts() {
-    if target is some(object) { @try_paths(path, [object], limit, edit best) }
+    if target is :object(object) { @try_paths(path, [object], limit, edit best) }
   }
 
   best
@@ -99,7 +129,7 @@ fn Run.try_paths(self, path: Text, trail: List<Text>, levels: Int, edit best: Ma
   known = best.get(object) else path
   if (path.count("/"), path[..]) <= (known.count("/"), known[..]) { best[object] = path }
   for (name, target) in @names_in(object) {
-    if target is some(next) and not trail.has(next) {
+    if target is :object(next) and not trail.has(next) {
       @try_paths("{path}/{name}", trail + [next], levels - 1, edit best)
     }
   }
@@ -109,13 +139,23 @@ fn Run.expected(self) -> CommandResult {
   limit = @limit else 99
   listed = @best_paths(limit)
   entered = @best_paths(limit - 1)
-  missing = Set.of(@starts().filter(start => start.1 is none).map(start => start.0))
-  var report = missing.map(path => (path, "can't read: {path}: no such file or folder\n"))
+  missing = Map.of_pairs(@starts().filter(start => start.1 is not :object(_)))
+  var report = missing.map((path, end) => {
+    reason = if end is :cycle {
+      "the path or the operation is invalid"
+    } else {
+      "no such file or folder"
+    }
+
+    (path, "can't read: {path}: {reason}\n")
+  })
+
   for folder, folder_path in entered {
     for (name, target) in @names_in(folder) {
       path = "{folder_path}/{name}"
-      object = target else {
-        report.push((path, "broken link: {path} -> gone\n"))
+      object = target.reached() else {
+        kind = if target is :cycle { "link cycle" } else { "broken link" }
+        report.push((path, "{kind}: {path} -> {@link_text("{folder}/{name}")}\n"))
         continue
       }
 
@@ -138,7 +178,9 @@ fn Run.leads_to(self, from: Text, goal: Text, entered: Map<Text, Text>) -> Bool 
   var reached = Set.of([from])
   for _ in folders {
     for folder in reached.keys() {
-      if entered.has(folder) { reached.extend(@names_in(folder).filter_map(name => name.1)) }
+      if entered.has(folder) {
+        reached.extend(@names_in(folder).filter_map(name => name.1.reached()))
+      }
     }
   }
 
@@ -148,12 +190,10 @@ fn Run.leads_to(self, from: Text, goal: Text, entered: Map<Text, Text>) -> Bool 
 fn Run.make_links(self) {
   for path, link in @links_by_path() {
     at = system.any_path(path)
-    match link {
-      :hard(file) => file_details.make_hard_link(system.any_path(files[file]), at)
-      :to_folder(number) =>
-        file_details.make_symlink(system.any_path("/here/{folders[number]}"), at)
-      :to_file(file) => file_details.make_symlink(system.any_path("/here/{files[file]}"), at)
-      :broken => file_details.make_symlink("gone", at)
+    if link is :hard(file) {
+      file_details.make_hard_link(system.any_path(files[file]), at)
+    } else {
+      file_details.make_symlink(system.any_path(@link_text(path)), at)
     }
   }
 }

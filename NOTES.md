@@ -1,7 +1,11 @@
 # Notes
 
 ## Open questions
-None.
+- **Which path do patterns see in a folder whose listed path is at the depth limit?** Rule 2 says the
+  listed one. But such a folder is read by a longer path from another starting folder, and patterns
+  see that one. If `r/link` leads to `x/y`, then `treewalk -L -d 1 -s r/link/a r x/y` lists `x/y/a`,
+  and `-s x/y/a` leaves it out even if a third starting folder leads to `x/y`. That's kept for now,
+  since a pattern sees only the paths that are found. Should rule 2 say "the path that it's read by"?
 
 ## Rules that must always hold
 1. No file or folder is listed twice, however many names it has.
@@ -22,7 +26,9 @@ None.
   it's a file, it's listed. Its doubled and trailing slashes are dropped.
 - With a depth limit, each starting folder gets its whole depth. If a folder's shortest path comes
   from another starting folder and runs into the limit, what's deeper is listed by the longer path,
-  and the folders on that path may be listed under other names.
+  and the folders on that path may be listed under other names. Every path from the starting folder
+  with more depth to spare counts as found, so if `r/lib-old` links to `lib`, `-L -d 5 r r/lib-old`
+  lists `r/lib` and `r/lib-old/x`.
 - A name that's removed during the walk may be left out with no report. A folder that's removed or
   replaced after it was found, and before it's read, is listed and reported as unreadable.
 - A listed path may be longer, or pass through more links, than the system accepts in one call. A

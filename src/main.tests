@@ -157,6 +157,28 @@ test "a pattern with a slash sees only the paths that are found" with scenarios 
   })
 }
 
+test "in a folder listed at the depth limit, patterns see the path that reads it" with scenarios {
+  with_tree(
+    ["r/file", "x/y/a", "x/y/b", "z/z/file"],
+    [("r/link", "../x/y"), ("z/z/z", "../../x/y")],
+    () => {
+      expect run_command("-L -d 1 -s r/link/a r x/y")
+        == CommandResult { stdout: "r\nr/file\nr/link\nx/y/a\nx/y/b\n" }
+      expect run_command("-L -d 1 -s x/y/a r x/y z/z/z")
+        == CommandResult { stdout: "r\nr/file\nr/link\nx/y/b\n" }
+    },
+  )
+}
+
+test "a tie goes to the first of the paths that are found" with scenarios {
+  with_tree(["r/lib/x"], [("r/lib-old", "lib")], () => {
+    expect run_command("-L r r/lib-old") == CommandResult { stdout: "r\nr/lib\nr/lib/x\n" }
+
+    // Under a limit the second start has more depth to spare, so its paths are found too.
+    expect run_command("-L -d 5 r r/lib-old") == CommandResult { stdout: "r\nr/lib\nr/lib-old/x\n" }
+  })
+}
+
 test "a second route to a folder is skipped by its own path, and repeats no report" with scenarios {
   with_tree(["r/file", "x/y/a/b", "x/y/c/d"], [("r/link", "../x/y"), ("x/y/bad", "gone")], () => {
     expect run_command("-L -d 2 -s x/y/c r x/y") == CommandResult {

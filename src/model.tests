@@ -1,5 +1,5 @@
-// Compares the whole program with a model that tries every path, on generated tangles of links.
-// Each name is one letter, so the first of all paths is also the first of those that a walk finds.
+// Compares the whole program with a plain walk, on generated tangles of links. The plain walk is in
+// turn compared with a search that tries every path.
 import file_details
 import system
 import unix { FileControl, FileInfo }
@@ -7,15 +7,23 @@ import server/scenarios { CommandResult, run_command }
 import ./main
 
 // Every tree has these folders and files. In the model, an object is known by its real path.
-const folders: List<Text> = ["m", "m/b", "m/b/d", "m/d", "n", "n/b", "n/b/b"]
-const files: List<Text> = ["m/d/f", "m/b/d/f", "n/b/b/f"]
+const folders: List<Text> = ["m", "m/lib", "m/lib/d", "m/d", "m-old", "m-old/lib", "m-old/lib/lib"]
+const files: List<Text> = ["m/d/f", "m/lib/d/f", "m-old/lib/lib/f"]
 
 type FolderNumber = Size where it < 7
 type FileNumber = Size where it < 3
 type Limit = Size where it <= 4
 type Readers = Int where 1 <= it <= 4
-type LinkName = a | c | e
-type SkippedName = a | b | f
+type SkippedName = a | lib | f
+
+// `lib` sorts before `lib-old`, but `lib/x` sorts after `lib-old/x`.
+table LinkName | text: Str | extends_another: Bool {
+  lib_old      | "lib-old" | true
+  a            | "a"       | false
+  a_b          | "a.b"     | true
+  e            | "e"       | false
+  z            | "z"       | false
+}
 
 type Link =
   | to_folder(FolderNumber)
@@ -35,6 +43,9 @@ fn End.reached(self) -> Text? {
 // one of the names that are there.
 data Start { folder: FolderNumber, below: (u8?, u8?) }
 
+// A pattern with a slash. It's a path that's picked as a start is, or `**/` and its last two names.
+type Pattern = whole(Start) | ending(Start)
+
 data Run {
   links: List<(FolderNumber, LinkName, Link)>,
   start: Start,
@@ -42,6 +53,7 @@ data Run {
   follows: Bool,
   limit: Limit?,
   skipped: SkippedName?,
+  pattern: Pattern?,
   readers: Readers,
 }
 
@@ -68,7 +80,7 @@ fn Run.locate(self, start: Start) -> (Text, End) {
 // If two links have the same path, the last one counts.
 fn Run.links_by_path(self) -> Map<Text, Link> {
   var by_path = Map<Text, Link>()
-  for (folder, name, link) in @links { by_path["{folders[folder]}/{name.name}"] = link }
+  for (folder, name, link) in @links { by_path["{folders[folder]}/{name.text}"] = link }
   by_path
 }
 
@@ -98,7 +110,7 @@ fn Run.follow(self, path: Text, passed: List<Text> = []) -> End {
   }
 }
 
-// Returns the names in a folder that aren't skipped, and where each leads.
+// Returns the names in a folder, apart from the skipped name, and where each leads.
 fn Run.names_in(self, folder: Str) -> List<(Text, End)> {
   var names = List<(Text, End)>()
   links = @links_by_path()
@@ -110,6 +122,54 @@ fn Run.names_in(self, folder: Str) -> List<(Text, End)> {
   }
 
   names
+}
+
+fn Run.pattern_text(self) -> Text? {
+  match try @pattern {
+    :whole(start) => @locate(start).0
+    :ending(start) => "**/{@locate(start).0.split('/').list().last_items(2).join("/")}"
+  }
+}
+
+fn Run.skips(self, path: Str) -> Bool {
+  pattern = @pattern_text() else return false
+  if pattern.strip_prefix("**") is some(ending) {
+    "/{path}".ends_with(ending)
+  } else {
+    path == pattern
+  }
+}
+
+// Returns the names that a folder gives when it's read by this path.
+fn Run.names_read(self, folder: Str, path: Str) -> List<(Text, End)> {
+  @names_in(folder).filter(name => not @skips("{path}/{name.0}"))
+}
+
+// Each object's listed path, and the path by which each folder is read.
+data Found { listed: Map<Text, Text> = Map(), entered: Map<Text, Text> = Map() }
+
+data Step { path: Text, object: Text, depth: Int }
+
+// Always goes on from the best path that's left. It enters a folder again only under a depth limit,
+// and only with more depth to spare.
+fn Run.plain_walk(self) -> Found {
+  var found = Found {}, entered_at = Map<Text, Int>()
+  var steps =
+    @starts().filter_map(((path, end)) => Step { path, object: try end.reached(), depth: 0 })
+  while steps.find_min_by(step => (step.path.count("/"), step.path[..], step.depth)) is some(best) {
+    Step { path, object, depth } = steps.remove(best)
+    _ = found.listed.get_or_insert(object, path)
+    if depth == @limit { continue }
+    if entered_at.get(object) is some(before) and (@limit is none or before <= depth) { continue }
+    entered_at[object] = depth
+    for (name, end) in @names_read(object, found.entered.get_or_insert(object, path)) {
+      if end is :object(next) and not @skips("{path}/{name}") {
+        steps.push(Step { path: "{path}/{name}", object: next, depth: depth + 1 })
+      }
+    }
+  }
+
+  found
 }
 
 // Returns the best path to each object, among all that are at most `limit` names below a start.
@@ -136,9 +196,7 @@ fn Run.try_paths(self, path: Text, trail: List<Text>, levels: Int, edit best: Ma
 }
 
 fn Run.expected(self) -> CommandResult {
-  limit = @limit else 99
-  listed = @best_paths(limit)
-  entered = @best_paths(limit - 1)
+  Found { listed, entered } = @plain_walk()
   missing = Map.of_pairs(@starts().filter(start => start.1 is not :object(_)))
   var report = missing.map((path, end) => {
     reason = if end is :cycle {
@@ -151,7 +209,7 @@ fn Run.expected(self) -> CommandResult {
   })
 
   for folder, folder_path in entered {
-    for (name, target) in @names_in(folder) {
+    for (name, target) in @names_read(folder, folder_path) {
       path = "{folder_path}/{name}"
       object = target.reached() else {
         kind = if target is :cycle { "link cycle" } else { "broken link" }
@@ -178,8 +236,8 @@ fn Run.leads_to(self, from: Text, goal: Text, entered: Map<Text, Text>) -> Bool 
   var reached = Set.of([from])
   for _ in folders {
     for folder in reached.keys() {
-      if entered.has(folder) {
-        reached.extend(@names_in(folder).filter_map(name => name.1.reached()))
+      if entered.get(folder) is some(path) {
+        reached.extend(@names_read(folder, path).filter_map(name => name.1.reached()))
       }
     }
   }
@@ -203,6 +261,7 @@ fn Run.arguments(self) -> Text {
   if @follows { words.push("-L") }
   if @limit is some(limit) { words.push("-d {limit}") }
   if @skipped is some(name) { words.push("-s {name.name}") }
+  if @pattern_text() is some(pattern) { words.push("-s '{pattern}'") }
   words.join(" ")
 }
 
@@ -214,4 +273,21 @@ test "the list and the report are the model's" (run: Run) with scenarios {
 
     expect run_command(run.arguments()) == run.expected()
   })
+}
+
+fn lengths(paths: Map<Text, Text>) -> Map<Text, Int> {
+  Map.of_pairs(paths.map((object, path) => (object, path.count("/"))))
+}
+
+test "reading each folder by one path loses no object, and misses no shorter path" (drawn: Run) {
+  run = Run { ..drawn, pattern: none }
+  limit = run.limit else 99
+  Found { listed, entered } = run.plain_walk()
+  expect lengths(listed) == lengths(run.best_paths(limit))
+  expect lengths(entered) == lengths(run.best_paths(limit - 1))
+
+  // Only a name that extends another can make the first of all paths one that a walk doesn't find.
+  if not run.links.any(link => link.1.extends_another) {
+    expect listed == run.best_paths(limit) and entered == run.best_paths(limit - 1)
+  }
 }

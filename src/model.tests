@@ -8,24 +8,24 @@ import ./main
 
 // Every tree has these folders and files. In the model, an object is known by its real path.
 const folders: List<Text> = ["m", "m/lib", "m/lib/d", "m/d", "m-old", "m-old/lib", "m-old/lib/lib"]
-const files: List<Text> = ["m/d/f", "m/lib/d/f", "m-old/lib/lib/f"]
+pub const files: List<Text> = ["m/d/f", "m/lib/d/f", "m-old/lib/lib/f"]
 
-type FolderNumber = Size where it < 7
-type FileNumber = Size where it < 3
-type Limit = Size where it <= 4
-type Readers = Int where 1 <= it <= 4
-type SkippedName = a | lib | f
+pub type FolderNumber = Size where it < 7
+pub type FileNumber = Size where it < 3
+pub type Limit = Size where it <= 4
+pub type Readers = Int where 1 <= it <= 4
+pub type SkippedName = a | lib | f
 
 // `lib` sorts before `lib-old`, but `lib/x` sorts after `lib-old/x`.
-table LinkName | text: Str | extends_another: Bool {
-  lib_old      | "lib-old" | true
-  a            | "a"       | false
-  a_b          | "a.b"     | true
-  e            | "e"       | false
-  z            | "z"       | false
+pub table LinkName | text: Str | extends_another: Bool {
+  lib_old          | "lib-old" | true
+  a                | "a"       | false
+  a_b              | "a.b"     | true
+  e                | "e"       | false
+  z                | "z"       | false
 }
 
-type Link =
+pub type Link =
   | to_folder(FolderNumber)
   | to_file(FileNumber)
   | to_link(u8)  // picks one of the links, which may be this one
@@ -33,7 +33,7 @@ type Link =
   | broken
 
 // Where a name leads.
-type End = object(Text) | nothing | cycle
+pub type End = object(Text) | nothing | cycle
 
 fn End.reached(self) -> Text? {
   if self is :object(object) { object } else { none }
@@ -41,12 +41,12 @@ fn End.reached(self) -> Text? {
 
 // A start is a folder, or up to two names below one, which may be files or links. Each number picks
 // one of the names that are there.
-data Start { folder: FolderNumber, below: (u8?, u8?) }
+pub data Start { folder: FolderNumber, below: (u8?, u8?) }
 
 // A pattern with a slash. It's a path that's picked as a start is, or `**/` and its last two names.
-type Pattern = whole(Start) | ending(Start)
+pub type Pattern = whole(Start) | ending(Start)
 
-data Run {
+pub data Run {
   links: List<(FolderNumber, LinkName, Link)>,
   start: Start,
   more_starts: (Start?, Start?),
@@ -58,7 +58,7 @@ data Run {
 }
 
 // Returns each start's path, and where it leads.
-fn Run.starts(self) -> List<(Text, End)> {
+pub fn Run.starts(self) -> List<(Text, End)> {
   [some(@start), @more_starts.0, @more_starts.1].filter_map(start => @locate(try start))
 }
 
@@ -195,7 +195,7 @@ fn Run.try_paths(self, path: Text, trail: List<Text>, levels: Int, edit best: Ma
   }
 }
 
-fn Run.expected(self) -> CommandResult {
+pub fn Run.expected(self) -> CommandResult {
   Found { listed, entered } = @plain_walk()
   missing = Map.of_pairs(@starts().filter(start => start.1 is not :object(_)))
   var report = missing.map((path, end) => {
@@ -232,6 +232,10 @@ fn Run.expected(self) -> CommandResult {
   }
 }
 
+pub fn Run.folders_read(self) -> Int {
+  @plain_walk().entered.count((object, _) => folders.has(object))
+}
+
 fn Run.leads_to(self, from: Text, goal: Text, entered: Map<Text, Text>) -> Bool {
   var reached = Set.of([from])
   for _ in folders {
@@ -245,7 +249,7 @@ fn Run.leads_to(self, from: Text, goal: Text, entered: Map<Text, Text>) -> Bool 
   reached.has(goal)
 }
 
-fn Run.make_links(self) {
+pub fn Run.make_links(self) {
   for path, link in @links_by_path() {
     at = system.any_path(path)
     if link is :hard(file) {
@@ -256,12 +260,18 @@ fn Run.make_links(self) {
   }
 }
 
+pub fn Run.patterns(self) -> List<Text> {
+  var patterns = List<Text>()
+  if @skipped is some(name) { patterns.push(name.name) }
+  if @pattern_text() is some(pattern) { patterns.push(pattern) }
+  patterns
+}
+
 fn Run.arguments(self) -> Text {
   var words = @starts().map(start => start.0) + ["-j {@readers}"]
   if @follows { words.push("-L") }
   if @limit is some(limit) { words.push("-d {limit}") }
-  if @skipped is some(name) { words.push("-s {name.name}") }
-  if @pattern_text() is some(pattern) { words.push("-s '{pattern}'") }
+  for pattern in @patterns() { words.push("-s '{pattern}'") }
   words.join(" ")
 }
 

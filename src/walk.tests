@@ -3,8 +3,11 @@ import io
 import sim
 import system { FakeDisk }
 import unix { FileControl, FileInfo }
+import ./model { Run }
+import ./output
 import ./reader { Reader }
 import ./route { Route }
+import ./skip { Skip }
 
 // What the readers have been asked to read, by the inode that the disk itself gives for the path.
 locked port Reads = ReadLog { begin, end, has_no_repeat, total, most_at_once }
@@ -38,35 +41,79 @@ fn make_tangle() {
 const tangle_paths =
   "r r/a r/a/file r/a/z r/b r/b/deep r/c r/c/file r/c/hard r/c/inner r/c/inner/file"
 
-fn walk_tangle(readers: ReaderCount, delay: concurrent fn() -> Duration) -> Text {
-  var registry = Registry.new(none)
-  registry.start_at(Route.start("r"), reader.look_up_start("r"))
-  outcome = run(registry, readers, job => {
+data Plan {
+  starts: List<Text>,
+  readers: ReaderCount,
+  limit: Size? = none,
+  disk: Reader = Reader { follows_links: true },
+}
+
+// Walks as main does, but logs each read and has it take some time.
+fn Plan.walk(self, delay: concurrent fn() -> Duration) -> Outcome {
+  var registry = Registry.new(@limit, @disk.skip)
+  for start in @starts {
+    registry.start_at(Route.start(start), reader.look_up_start(start))
+  }
+
+  run(registry, @readers, job => {
     stat = io.stat(system.any_path(job.route.path.utf8_lossy())) catch _ { none }
     Reads.begin(stat?.inode else panic("a job's folder is missing"))
     sim.sleep(delay())
-    listing = Reader { follows_links: true }.read(job)
+    listing = @disk.read(job)
     Reads.end()
     listing
   })
-
-  outcome.paths.map(path => path.utf8_lossy()).join(" ")
 }
+
+// Walks in many orders of the readers, and checks at every step that no inode was read twice.
+fn Plan.walk_in_any_order(self) -> Outcome {
+  always(
+    () => Reads.has_no_repeat(),
+    () => simulate(only: [], () => @walk(() => 10ms * Sim.below(5))),
+  )
+}
+
+fn text_of(outcome: Outcome) -> Text { outcome.paths.map(path => path.utf8_lossy()).join(" ") }
 
 test "in any order of the readers, no inode is read twice and the paths are the same" {
   make_tangle()
-  readers = each(1, 2, 5)
-  paths = always(
-    () => Reads.has_no_repeat(),
-    () => simulate(only: [], () => walk_tangle(readers, () => 10ms * Sim.below(5))),
-  )
-  expect paths == tangle_paths
+  expect text_of(Plan { starts: ["r"], readers: each(1, 2, 5) }.walk_in_any_order()) == tangle_paths
   expect Reads.total() == 7
+}
+
+test "in any order, a folder that's reached again with more depth left isn't read again" {
+  for path in ["r/file", "x/y/z/a/b/c/too-deep"] { Fs.files[path] = [] }
+  file_details.make_symlink("../x/y/z", "r/link")
+  file_details.make_symlink("y/z", "x/near")
+  file_details.make_symlink("..", "x/y/z/a/up")
+
+  // The second route to the folder comes in the round that reads it, or in the next.
+  far = each("x/near", "x/y/z")
+  outcome = Plan { starts: ["r", far], readers: each(1, 2, 5), limit: 3 }.walk_in_any_order()
+  expect text_of(outcome) == "r r/file r/link r/link/a r/link/a/b {far}/a/b/c"
+  expect outcome.findings.map(finding => finding.path.utf8_lossy()) == ["r/link/a/up"]
+  expect Reads.total() == 4
+}
+
+test "in any order on a drawn tangle, the plain walk's folders are read once each" (drawn: Run) {
+  for path in model.files { Fs.files[path] = [] }
+  drawn.make_links()
+  outcome = Plan {
+    starts: drawn.starts().map(start => start.0),
+    readers: drawn.readers,
+    limit: drawn.limit,
+    disk: Reader { follows_links: drawn.follows, skip: Skip.new(drawn.patterns()) },
+  }.walk_in_any_order()
+
+  expected = drawn.expected()
+  expect text_of(outcome) == expected.stdout.lines().join(" ")
+  expect outcome.findings.flat_map(finding => output.report_line(finding)) == expected.stderr.bytes
+  expect Reads.total() == drawn.folders_read()
 }
 
 test "the readers work at the same time, up to their number" {
   make_tangle()
   readers = each(1, 2, 3)
-  expect walk_tangle(readers, () => 1s) == tangle_paths
+  expect text_of(Plan { starts: ["r"], readers }.walk(() => 1s)) == tangle_paths
   expect Reads.most_at_once() == readers
 }

@@ -1,6 +1,6 @@
 // What the registry and the readers tell each other.
 import system { FsError }
-import ./route { Route }
+import ./route { Name, Route }
 import ./visited { ObjectId }
 
 // A folder to read, and the route by which the walk enters it. It's opened at `location`, since the
@@ -20,7 +20,7 @@ pub type Problem =
   | unreadable(FsError)
   | replaced  // another object took a folder's place before it was read
 
-pub data Entry { name: List<u8>, target: Target }
+pub data Entry { name: Name, target: Target }
 
 // What came of a job. The entries may be in any order.
 pub data Listing { job: Job, entries: List<Entry> = [], problem: Problem? = none }

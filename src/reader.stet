@@ -20,6 +20,8 @@ pub fn look_up_start(path: [u8]) -> Target {
 }
 
 pub fn Reader.read(self, job: Job) -> Listing {
+  claim identical(result.job, job)
+
   {
     folder = open_folder(job.location)
 

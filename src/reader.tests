@@ -1,5 +1,6 @@
 import system { FakeDisk }
 import unix { FileControl }
+import ./listing { Problem }
 import ./many_disks { ManyDisks }
 import ./route { Route }
 
@@ -12,6 +13,13 @@ fn job_for(path: Str) -> Job {
 
 fn targets(path: Str, follows_links: Bool) -> List<Target> {
   Reader { follows_links }.read(job_for(path)).entries.map(entry => entry.target)
+}
+
+// Returns what kept a folder from being read.
+fn refusal(job: Job, follows_links: Bool) -> Problem? {
+  listing = Reader { follows_links }.read(job)
+  expect listing.entries == []
+  listing.problem
 }
 
 test "a followed link leads to its target's id, and any other is an object itself" {
@@ -50,7 +58,7 @@ test "a folder that can't be read says why" {
   io.make_folders("r")
   job = job_for("r")
   file_details.chmod("r", 0)
-  expect Reader { follows_links: true }.read(job) == Listing { job, problem: :unreadable(:denied) }
+  expect refusal(job, true) == :unreadable(:denied)
   expect look_up_start("gone") == :problem(:unreadable(:missing))
 }
 
@@ -68,7 +76,7 @@ test "a folder that a link has replaced isn't read" {
   job = job_for("r")
   io.rename("r", "moved")
   file_details.make_symlink("other", "r")
-  expect Reader { follows_links: false }.read(job) == Listing { job, problem: :replaced }
+  expect refusal(job, false) == :replaced
 }
 
 test "nor is one that has been replaced by the same inode on another disk" {
@@ -77,7 +85,5 @@ test "nor is one that has been replaced by the same inode on another disk" {
   job = with Fs, Disk, FileInfo = ManyDisks {} { job_for("r") }
   io.rename("r", "moved")
   io.rename("other", "r")
-  with Fs, Disk, FileInfo = ManyDisks {} {
-    expect Reader { follows_links: false }.read(job) == Listing { job, problem: :replaced }
-  }
+  with Fs, Disk, FileInfo = ManyDisks {} { expect refusal(job, false) == :replaced }
 }

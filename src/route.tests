@@ -1,3 +1,5 @@
+fn Route.fields(self) -> (Text, Int, Int) { (@path.utf8_lossy(), @components, @depth) }
+
 test "a starting folder loses its spare slashes, and its names are counted" {
   for (given, path, components) in [
     ("a", "a", 1),
@@ -6,13 +8,13 @@ test "a starting folder loses its spare slashes, and its names are counted" {
     ("//a", "/a", 1),
     ("/", "/", 0),
   ] {
-    expect Route.start(given) == Route { path: path.bytes, components, depth: 0 }
+    expect Route.start(given).fields() == (path, components, 0)
   }
 }
 
 test "a child is one name deeper" {
-  expect Route.start("a/b").child("c") == Route { path: "a/b/c".bytes, components: 3, depth: 1 }
-  expect Route.start("/").child("c") == Route { path: "/c".bytes, components: 1, depth: 1 }
+  expect Route.start("a/b").child("c").fields() == ("a/b/c", 3, 1)
+  expect Route.start("/").child("c").fields() == ("/c", 1, 1)
 }
 
 test "fewer components win, and then the lower bytes of the whole path" {

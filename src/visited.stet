@@ -7,7 +7,7 @@ pub type Visited {
   pub readonly max_depth: Size?,
   pub readonly best: Map<ObjectId, Route> = Map(),
   pub readonly claimed: Set<ObjectId> = Set(),  // the folders that were given out to be read
-  offers: ProofOnly<List<(ObjectId, Route)>> = proof_only([]),
+  pub readonly offers: ProofOnly<List<(ObjectId, Route)>> = proof_only([]),
 }
   // No path is deeper than the limit.
   claim every _, route in @best { is_within(route.depth, @max_depth) }
@@ -25,12 +25,18 @@ pub type Visited {
     every id in old @claimed { @claimed.has(id) }
   }
 
-spec fn is_within(depth: Int, max_depth: Size?) -> Bool {
+  // The limit never changes, and no offer is forgotten.
+  claim every method {
+    @max_depth == old @max_depth and (old @offers).is_prefix_of(@offers)
+  }
+
+pub spec fn is_within(depth: Int, max_depth: Size?) -> Bool {
   if max_depth is some(limit) { depth <= limit } else { true }
 }
 
 pub fn Visited.new(max_depth: Size?) -> Visited {
   claim result.max_depth == max_depth and result.best.is_empty() and result.claimed.is_empty()
+  claim result.offers.is_empty()
 
   Visited { max_depth }
 }
@@ -39,7 +45,7 @@ pub fn Visited.new(max_depth: Size?) -> Visited {
 // kept.
 pub fn Visited.offer(edit self, id: ObjectId, take route: Route) {
   claim @offers == old @offers + [(id, old route)]
-  claim @max_depth == old @max_depth
+  claim @max_depth == old @max_depth and identical(@claimed, old @claimed)
 
   @offers = proof_only(@offers + [(id, route)])
   if @max_depth is some(limit) and route.depth > limit { return }
@@ -51,6 +57,11 @@ pub fn Visited.offer(edit self, id: ObjectId, take route: Route) {
 pub fn Visited.claim_folder(edit self, id: ObjectId, depth: Size) -> Bool {
   claim result == (not (old @claimed).has(id) and is_within(depth + 1, @max_depth))
   claim if result { @claimed.has(id) }
+
+  // Nothing else changes, and a folder that's refused for its depth can still be claimed later.
+  claim every other in @claimed { (old @claimed).has(other) or (result and other == id) }
+  claim @max_depth == old @max_depth and identical(@offers, old @offers)
+  claim identical(@best, old @best)
 
   if @max_depth is some(limit) and depth >= limit { return false }
   @claimed.add(id)

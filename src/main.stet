@@ -6,7 +6,8 @@ import cores
 import io
 import system
 import unix { Stderr }
-import ./listing
+import server/mailbox
+import ./listing { Job, Listing }
 import ./output
 import ./reader { Reader }
 import ./registry { Outcome, Registry }
@@ -35,6 +36,17 @@ Options is cli.Cli {
   readers as "-j --readers N",
   null as "-0 --null"
 }
+
+// A folder is only read for the job that its reader was last given, and only once for that job.
+claim before Reader.read(_, job) inside walk.read_until_done {
+  last mailbox.call<Frozen<Listing>?, Job?>(_, _, _) returned reply and identical(reply, some(job))
+}
+
+claim before Reader.read(_, _) inside walk.read_until_done {
+  Reader.read.calls.size + 1 == mailbox.call.calls.size
+}
+
+claim never uses io.Folder.list_names except [Reader.read]
 
 const exit_incomplete: u8 = 1
 const exit_output_lost: u8 = 3

@@ -22,6 +22,18 @@ pub fn look_up_start(path: [u8]) -> Target {
 pub fn Reader.read(self, job: Job) -> Listing {
   claim identical(result.job, job)
 
+  // It lists just one folder, and only after the open folder has shown the job's device and inode.
+  claim io.Folder.list_names.calls.size <= 1
+  claim before io.Folder.list_names(listed, below) {
+    below.is_empty() and any io.Folder.stat(checked, name) returned found {
+      identical(checked, listed)
+        and name.is_empty()
+        and found is some(stat)
+        and stat.device == job.id.device
+        and stat.inode == job.id.inode
+    }
+  }
+
   {
     folder = open_folder(job.location)
 

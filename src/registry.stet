@@ -7,7 +7,7 @@ import ./listing { Entry, Job, Listing, Problem, Target }
 import ./loops { Edge }
 import ./route { Route, join }
 import ./skip { Skip }
-import ./visited { ObjectId, Visited }
+import ./visited { ObjectId, Visited, is_within }
 
 pub data Finding { path: List<u8>, problem: Problem }
 
@@ -22,7 +22,7 @@ pub type Outcome { pub readonly paths: List<List<u8>>, pub readonly findings: Li
 data Kept { entries: List<Entry>, depth: Size }
 
 pub type Registry {
-  visited: Visited,
+  pub readonly visited: Visited,
   skip: Skip,
   waiting: List<Job> = [],  // every route to a folder that's for a later round
   ready: List<Job> = [],    // this round's jobs that no reader has yet
@@ -30,9 +30,28 @@ pub type Registry {
   findings: List<Finding> = [],
   edges: List<Edge> = [],
   kept: Map<ObjectId, Kept> = Map(),  // only under a depth limit, for `revisit`
+  pub readonly given: ProofOnly<List<ObjectId>> = proof_only([]),  // the folders of all jobs so far
 }
+  // A job is only for a folder that was claimed, and whose entries are within the limit.
+  claim every id in @given { @visited.claimed.has(id) }
+  claim every job in @ready {
+    @visited.claimed.has(job.id) and is_within(job.route.depth + 1, @visited.max_depth)
+  }
+
+  // No folder has two jobs.
+  claim every job in @ready { not @given.has(job.id) }
+  claim every i in 0..@ready.size {
+    every j in 0..i { @ready[j].id != @ready[i].id }
+  }
+
+  // The limit never changes, and no job is forgotten.
+  claim every method {
+    @visited.max_depth == old @visited.max_depth and (old @given).is_prefix_of(@given)
+  }
 
 pub fn Registry.new(max_depth: Size?, take skip: Skip = Skip.new_empty()) -> Registry {
+  claim result.visited.max_depth == max_depth and result.given.is_empty()
+
   Registry { visited: Visited.new(max_depth), skip }
 }
 
@@ -54,9 +73,18 @@ fn Registry.arrive(edit self, take route: Route, location: [u8], target: Target)
 
 // Returns a folder to read, or none if there's none until another listing is recorded.
 pub fn Registry.next_job(edit self) -> Job? {
+  claim if result is some(job) {
+    @visited.claimed.has(job.id)
+      and not (old @given).has(job.id)
+      and @given == old @given + [job.id]
+  }
+
+  claim if result is some(job) { is_within(job.route.depth + 1, @visited.max_depth) }
+
   while @ready.is_empty() and @jobs_out == 0 and not @waiting.is_empty() { @begin_round() }
   job = try @ready.pop()
   @jobs_out += 1
+  @given = proof_only(@given + [job.id])
   job
 }
 

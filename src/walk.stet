@@ -4,6 +4,7 @@ import tasks
 import server/mailbox
 import ./listing { Job, Listing }
 import ./registry { Outcome, Registry }
+import ./visited { ObjectId }
 
 // `cores.each` starts at most 256 threads, and the registry has one.
 pub const max_readers = 255
@@ -35,12 +36,29 @@ fn read_until_done(read: fn(Job) -> Listing) {
 }
 
 fn serve(take registry: Registry, readers: ReaderCount) -> Outcome {
+  // A reader is only given a folder that the registry has claimed, and none is given twice.
+  claim before Reports.reply(_, reply) {
+    if reply is some(job) {
+      last Registry.next_job returned some(next) and identical(next, job)
+    }
+  }
+
+  claim before Reports.reply(_, reply) {
+    if reply is some(job) {
+      every Reports.reply(_, earlier) returned _ { earlier?.id != job.id }
+    }
+  }
+
   var idle = List<mailbox.Ticket>()
   while idle.size < readers {
+    invariant replies_are_among(registry.given)
+
     (ticket, report) = mailbox.receive(Reports) else fail NoAnswer {}
     idle.push(ticket)
     if report is some(listing) { registry.record(listing.value) }
     while not idle.is_empty() and registry.next_job() is some(job) {
+      invariant replies_are_among(registry.given)
+
       Reports.reply(idle.remove(idle.size - 1), job)
     }
   }
@@ -48,4 +66,10 @@ fn serve(take registry: Registry, readers: ReaderCount) -> Outcome {
   // Every reader is idle and none could be given a job, so there's nothing left to read.
   for ticket in idle { Reports.reply(ticket, none) }
   registry.outcome()
+}
+
+spec fn replies_are_among(folders: [ObjectId]) -> Bool {
+  every Reports.reply(_, reply) returned _ {
+    if reply is some(job) { folders.has(job.id) }
+  }
 }

@@ -27,10 +27,11 @@ pub type Registry {
   waiting: List<Job> = [],  // every route to a folder that's for a later round
   ready: List<Job> = [],    // this round's jobs that no reader has yet
   jobs_out: Size = 0,
-  findings: List<Finding> = [],
+  pub readonly findings: List<Finding> = [],
   edges: List<Edge> = [],
   kept: Map<ObjectId, Kept> = Map(),  // only under a depth limit, for `revisit`
   pub readonly given: ProofOnly<List<ObjectId>> = proof_only([]),  // the folders of all jobs so far
+  pub readonly folders_found: ProofOnly<List<(ObjectId, Size)>> = proof_only([]),  // with depths
 }
   // A job is only for a folder that was claimed, and whose entries are within the limit.
   claim every id in @given { @visited.claimed.has(id) }
@@ -44,10 +45,34 @@ pub type Registry {
     every j in 0..i { @ready[j].id != @ready[i].id }
   }
 
-  // The limit never changes, and no job is forgotten.
-  claim every method {
-    @visited.max_depth == old @visited.max_depth and (old @given).is_prefix_of(@given)
+  // No folder is dropped on its way from being found to being given out.
+  claim every (id, depth) in @folders_found {
+    if is_within(depth + 1, @visited.max_depth) {
+      @visited.claimed.has(id) or any job in @waiting { job.id == id and job.route.depth == depth }
+    }
   }
+
+  claim every id in @visited.claimed {
+    @given.has(id) or any job in @ready { job.id == id }
+  }
+
+  // The limit never changes, and nothing that was found is forgotten.
+  claim every method {
+    @visited.max_depth == old @visited.max_depth
+      and (old @given).is_prefix_of(@given)
+      and (old @visited.offers).is_prefix_of(@visited.offers)
+      and (old @folders_found).is_prefix_of(@folders_found)
+      and (old @findings).is_prefix_of(@findings)
+  }
+
+// Returns true if what a route leads to is on its way to the list, or else to the report.
+pub spec fn Registry.has_noted(self, route: Route, target: Target) -> Bool {
+  match target {
+    :file(id) => @visited.offers.has((id, route))
+    :folder(id, _) => @visited.offers.has((id, route)) and @folders_found.has((id, route.depth))
+    :problem(problem) => @findings.has(Finding { path: route.path, problem })
+  }
+}
 
 pub fn Registry.new(max_depth: Size?, take skip: Skip = Skip.new_empty()) -> Registry {
   claim result.visited.max_depth == max_depth and result.given.is_empty()
@@ -57,14 +82,19 @@ pub fn Registry.new(max_depth: Size?, take skip: Skip = Skip.new_empty()) -> Reg
 
 // Call this for every starting folder before asking for a job.
 pub fn Registry.start_at(edit self, route: Route, target: Target) {
+  claim @has_noted(route, target)
+
   @arrive(route, route.path, target)
 }
 
 fn Registry.arrive(edit self, take route: Route, location: [u8], target: Target) {
+  claim @has_noted(old route, target)
+
   match target {
     :file(id) => @visited.offer(id, route)
     :folder(id, real_path) => {
       @visited.offer(id, route)
+      @folders_found = proof_only(@folders_found + [(id, route.depth)])
       @waiting.push(Job { id, route, location: real_path else location })
     }
     :problem(problem) => @findings.push(Finding { path: route.path, problem })
@@ -90,20 +120,32 @@ pub fn Registry.next_job(edit self) -> Job? {
 
 fn Registry.begin_round(edit self) {
   shortest = @waiting.map(job => job.route.components).min() else return
+  spec all = @waiting
   var round = List<Job>()
-  for job in replace(edit @waiting, []) {
+  for at, job in replace(edit @waiting, []) {
+    invariant every done in all[..at] { round.has(done) or @waiting.has(done) }
+
     if job.route.components == shortest { round.push(job) } else { @waiting.push(job) }
   }
 
   // One path can be found from two starting folders, and the nearer one lets it go deeper.
   round.sort_by(job => (job.route.path[..], job.route.depth))
-  for job in take round {
+  var repeats = List<Job>()
+  spec sorted = round
+  prove every job in all { sorted.has(job) or @waiting.has(job) }
+  for at, job in take round {
+    invariant every done in sorted[..at] {
+      if is_within(done.route.depth + 1, @visited.max_depth) { @visited.claimed.has(done.id) }
+    }
+
     if @visited.claim_folder(job.id, job.route.depth) {
       @ready.push(job)
     } else if @visited.max_depth is not none and @visited.claimed.has(job.id) {
-      @revisit(job)
+      repeats.push(job)
     }
   }
+
+  for job in take repeats { @revisit(job) }
 }
 
 // A folder's shortest path may be near the depth limit while a longer one, from another starting
@@ -129,6 +171,11 @@ fn Registry.revisit(edit self, take job: Job) {
 // Takes the result of a job that `next_job` gave out.
 pub fn Registry.record(edit self, listing: Listing) {
   require @jobs_out > 0
+  claim every entry in listing.entries {
+    @has_noted(listing.job.route.child(entry.name), entry.target)
+  }
+
+  claim if listing.problem is some(problem) { @has_noted(listing.job.route, :problem(problem)) }
 
   @jobs_out -= 1
   route = listing.job.route
@@ -148,6 +195,13 @@ pub fn Registry.record(edit self, listing: Listing) {
 }
 
 pub fn Registry.is_finished(self) -> Bool {
+  // The walk isn't over until every folder that was found with depth to spare has had a job.
+  claim if result {
+    every (id, depth) in @folders_found {
+      if is_within(depth + 1, @visited.max_depth) { @given.has(id) }
+    }
+  }
+
   @jobs_out == 0 and @ready.is_empty() and @waiting.is_empty()
 }
 
@@ -162,6 +216,9 @@ fn Registry.loop_findings(self) -> List<Finding> {
 
 pub fn Registry.outcome(self) -> Outcome {
   require @is_finished()
+
+  claim every finding in @findings { result.findings.has(finding) }
+  claim result.paths == @visited.paths()
 
   var findings = (@findings + @loop_findings()).sorted_by(finding => finding.path[..])
   findings.dedup()  // A starting folder may have been given twice.

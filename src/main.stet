@@ -10,8 +10,8 @@ import server/mailbox
 import ./listing { Job, Listing }
 import ./output
 import ./reader { Reader }
-import ./registry { Outcome, Registry }
-import ./route { Route }
+import ./registry { Finding, Outcome, Registry }
+import ./route { Route, names }
 import ./skip { Skip }
 import ./walk { ReaderCount }
 
@@ -52,6 +52,29 @@ const exit_incomplete: u8 = 1
 const exit_output_lost: u8 = 3
 
 fn walk_folders(options: Options, skip: Skip) -> Outcome {
+  // Routes begin only at the folders that the user gave.
+  claim before Route.start(given) {
+    any folder in options.folders { given == system.raw_name_bytes(folder.text()) }
+  }
+
+  // None of them is passed over.
+  claim if succeeds {
+    every folder in options.folders {
+      any Registry.start_at(_, route, _) returned _ {
+        route.origin == system.raw_name_bytes(folder.text())
+      }
+    }
+  }
+
+  // No path has more names after those of its starting folder than the user's limit.
+  claim if succeeds and options.max_depth is some(limit) {
+    every path in result.paths {
+      any _, route in result.visited.best {
+        route.path == path and names(path).size <= names(route.origin).size + limit
+      }
+    }
+  }
+
   var registry = Registry.new(options.max_depth, skip)
   for folder in options.folders {
     route = Route.start(system.raw_name_bytes(folder.text()))
@@ -66,7 +89,17 @@ fn walk_folders(options: Options, skip: Skip) -> Outcome {
   )
 }
 
+spec fn list_text(paths: [List<u8>], ends_with_nul: Bool) -> [u8] {
+  paths.flat_map(path => if ends_with_nul {
+    path + [0]
+  } else {
+    output.quote_if_needed(path) + ['\n']
+  })
+}
+
 fn print_paths(paths: [List<u8>], ends_with_nul: Bool) {
+  claim if succeeds { io.printed() == list_text(paths, ends_with_nul) }
+
   io.with_stdout(add => {
     for path in paths {
       add(if ends_with_nul { path } else { output.quote_if_needed(path) })
@@ -75,7 +108,47 @@ fn print_paths(paths: [List<u8>], ends_with_nul: Bool) {
   })
 }
 
+// Returns false if a line couldn't be written.
+fn print_report(findings: [Finding]) -> Bool {
+  claim result == not Stderr.write returned :failed(_)
+  claim if result { Stderr.write.calls.size == findings.size }
+  claim before Stderr.write(line) {
+    findings.get(Stderr.write.calls.size) is some(next) and line == output.report_line(next)
+  }
+
+  for finding in findings {
+    if Stderr.write(output.report_line(finding)) is :failed(_) { return false }
+  }
+
+  true
+}
+
+spec fn was_output_lost() -> Bool { print_paths failed _ or print_report returned false }
+
+spec fn has_gap(outcome: Outcome) -> Bool {
+  any finding in outcome.findings { finding.problem is :unreadable(_) | :replaced }
+}
+
 fn main() -> u8 {
+  // The list and the report are the walk's, and each is printed once.
+  claim before print_paths(paths, _) {
+    last walk_folders returned outcome and paths == outcome.paths
+  }
+
+  claim before print_report(findings) {
+    last walk_folders returned outcome and findings == outcome.findings
+  }
+
+  claim if succeeds and walk_folders returned _ { print_paths.calls.size == 1 }
+  claim if succeeds and print_paths returned _ { print_report.calls.size == 1 }
+
+  // After a walk, 3 means that output was lost, and 1 that something couldn't be read.
+  claim every walk_folders(_, _) returned outcome {
+    if succeeds {
+      result == if was_output_lost() { 3 } else if has_gap(outcome) { 1 } else { 0 }
+    }
+  }
+
   options = cli.read<Options>("treewalk") catch e { return cli.report(e) }
   skip = Skip.new(options.skip) catch e {
     return cli.report(cli.invalid("treewalk", "--skip {e.pattern}: {e.cause}"))
@@ -86,9 +159,7 @@ fn main() -> u8 {
     return io.report(exit_output_lost, "treewalk: the list is incomplete: {e}")
   }
 
-  for finding in outcome.findings {
-    if Stderr.write(output.report_line(finding)) is :failed(_) { return exit_output_lost }
-  }
+  if not print_report(outcome.findings) { return exit_output_lost }
 
   if outcome.findings.any(finding => listing.leaves_gap(finding.problem)) {
     exit_incomplete

@@ -12,7 +12,18 @@ import ./visited { ObjectId, Visited, is_within }
 pub data Finding { path: List<u8>, problem: Problem }
 
 // The result of a walk. Both lists are sorted by path.
-pub type Outcome { pub readonly paths: List<List<u8>>, pub readonly findings: List<Finding> }
+pub type Outcome {
+  pub readonly paths: List<List<u8>>,
+  pub readonly findings: List<Finding>,
+  pub readonly visited: ProofOnly<Visited>,  // as it was at the end
+}
+  // The list has each object's best path and no others, in order.
+  claim every _, route in @visited.best { @paths.has(route.path) }
+  claim every path in @paths {
+    any _, route in @visited.best { route.path == path }
+  }
+  claim every i in 1..@paths.size { @paths[i - 1] < @paths[i] }
+
   // No path is in the list twice.
   claim every i in 0..@paths.size {
     every j in 0..i { @paths[j] != @paths[i] }
@@ -218,9 +229,9 @@ pub fn Registry.outcome(self) -> Outcome {
   require @is_finished()
 
   claim every finding in @findings { result.findings.has(finding) }
-  claim result.paths == @visited.paths()
+  claim identical(result.visited, @visited)
 
   var findings = (@findings + @loop_findings()).sorted_by(finding => finding.path[..])
   findings.dedup()  // A starting folder may have been given twice.
-  Outcome { paths: @visited.paths(), findings }
+  Outcome { paths: @visited.paths(), findings, visited: proof_only(@visited) }
 }

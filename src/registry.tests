@@ -34,7 +34,7 @@ fn walk(tree: Tree, starts: [(Str, Int)], max_depth: Size? = none) -> Outcome {
     registry.outcome()
   })
 
-  expect outcomes[0] == outcomes[1]
+  expect outcomes[0].paths == outcomes[1].paths and outcomes[0].findings == outcomes[1].findings
   outcomes[0]
 }
 

@@ -20,6 +20,8 @@ pub fn run(
   readers: ReaderCount,
   read: concurrent fn(Job) -> Listing,
 ) -> Outcome {
+  claim if succeeds { is_outcome_of(result, old registry) }
+
   with Reports = mailbox.new() {
     // Calls on the disk block a thread, so core 0, where the registry's task runs, has no reader.
     (_, outcome) = tasks.all(
@@ -30,12 +32,28 @@ pub fn run(
   }
 }
 
+// Returns true if the walk kept the registry's limit, and what it had already found.
+spec fn is_outcome_of(outcome: Outcome, registry: Registry) -> Bool {
+  outcome.visited.max_depth == registry.visited.max_depth
+    and registry.visited.offers.is_prefix_of(outcome.visited.offers)
+    and every finding in registry.findings { outcome.findings.has(finding) }
+}
+
 fn read_until_done(read: fn(Job) -> Listing) {
   var job = mailbox.call(Reports, none)
   while job is some(next) { job = mailbox.call(Reports, Frozen.of(read(next))) }
 }
 
 fn serve(take registry: Registry, readers: ReaderCount) -> Outcome {
+  claim if succeeds { is_outcome_of(result, old registry) }
+
+  // Every listing that comes in is recorded.
+  claim after mailbox.receive<Frozen<Listing>?, Job?>(_) returned received {
+    if received is some((_, some(sent))) {
+      any Registry.record(_, listing) returned _ { identical(listing, sent.value) }
+    }
+  }
+
   // A reader is only given a folder that the registry has claimed, and none is given twice.
   claim before Reports.reply(_, reply) {
     if reply is some(job) {

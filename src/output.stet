@@ -7,9 +7,17 @@ pub fn quote_if_needed(path: [u8]) -> List<u8> {
   // No name can add a line to the list.
   claim not result.has('\n')
 
+  // Nor can it hold any other control character of ASCII.
+  claim every byte in result { byte >= 0x20 and byte != 0x7f }
+
+  // The path can be read back, so different paths are never printed as the same line.
+  claim unquoted(result) == path
+
   if not path.starts_with("\"") and not path.any(byte => is_control(byte)) { return path }
   var quoted: List<u8> = ['"']
-  for byte in path {
+  for at, byte in path {
+    invariant quoted == ['"'] + path[..at].flat_map(done => escaped(done))
+
     match byte {
       '"' | '\\' => quoted.extend(['\\', byte])
       '\n' => quoted.extend(`\n`)
@@ -20,11 +28,54 @@ pub fn quote_if_needed(path: [u8]) -> List<u8> {
     }
   }
 
+  proof reads_back(path)
   quoted.push('"')
   quoted
 }
 
 fn is_control(byte: u8) -> Bool { byte < ' ' or byte == 0x7f }
+
+// What a script does to get a path from its line.
+spec fn unquoted(line: [u8]) -> [u8] {
+  if line.size >= 2 and line[0] == '"' { unescaped(line[1..line.size - 1]) } else { line }
+}
+
+spec fn unescaped(text: [u8]) -> [u8] {
+  first = text.first() else return []
+  if first != '\\' or text.size < 2 { return [first] + unescaped(text[1..]) }
+  if text[1] is '0'..='3' and text.size >= 4 {
+    code = (text[1] - '0') * 64 + (text[2] - '0') * 8 + (text[3] - '0')
+    return [u8.wrap(code)] + unescaped(text[4..])
+  }
+
+  [if text[1] == 'n' { '\n' } else if text[1] == 't' { '\t' } else { text[1] }]
+    + unescaped(text[2..])
+}
+
+// What one byte becomes between the quotes.
+spec fn escaped(byte: u8) -> [u8] {
+  match byte {
+    '"' | '\\' => ['\\', byte]
+    '\n' => ['\\', 'n']
+    '\t' => ['\\', 't']
+    0..=0x1f | 0x7f => ['\\', u8('0' + byte / 64), u8('0' + byte / 8 % 8), u8('0' + byte % 8)]
+    else => [byte]
+  }
+}
+
+proof fn byte_reads_back(byte: u8, rest: [u8]) {
+  claim unescaped(escaped(byte) + rest) == [byte] + unescaped(rest)
+}
+
+proof fn reads_back(path: [u8]) {
+  claim unescaped(path.flat_map(byte => escaped(byte))) == path
+
+  if path.first() is some(first) {
+    reads_back(path[1..])
+    prove path == [first] + path[1..]
+    byte_reads_back(first, path[1..].flat_map(byte => escaped(byte)))
+  }
+}
 
 // Returns a finding's line in the report, with its newline.
 pub fn report_line(finding: Finding) -> List<u8> {

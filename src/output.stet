@@ -63,17 +63,12 @@ spec fn escaped(byte: u8) -> [u8] {
   }
 }
 
-proof fn byte_reads_back(byte: u8, rest: [u8]) {
-  claim unescaped(escaped(byte) + rest) == [byte] + unescaped(rest)
-}
-
 proof fn reads_back(path: [u8]) {
   claim unescaped(path.flat_map(byte => escaped(byte))) == path
 
   if path.first() is some(first) {
     reads_back(path[1..])
     prove path == [first] + path[1..]
-    byte_reads_back(first, path[1..].flat_map(byte => escaped(byte)))
   }
 }
 

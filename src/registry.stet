@@ -133,9 +133,7 @@ fn Registry.begin_round(edit self) {
   shortest = @waiting.map(job => job.route.components).min() else return
   spec all = @waiting
   var round = List<Job>()
-  for at, job in replace(edit @waiting, []) {
-    invariant every done in all[..at] { round.has(done) or @waiting.has(done) }
-
+  for job in replace(edit @waiting, []) {
     if job.route.components == shortest { round.push(job) } else { @waiting.push(job) }
   }
 

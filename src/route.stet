@@ -60,11 +60,7 @@ pub fn join(folder: [u8], name: [u8]) -> List<u8> {
   claim folder.is_prefix_of(result)
   claim names(result) == names(folder) + names(name)
 
-  proof names_join(folder, name)
-  proof if folder.ends_with("/") {
-    names_join(folder[..folder.size - 1], name)
-    names_join(folder[..folder.size - 1], [])
-  }
+  proof if folder.ends_with("/") { names_join(folder[..folder.size - 1], []) }
 
   if folder.ends_with("/") { concat([folder, name]) } else { concat([folder, "/", name]) }
 }
@@ -80,5 +76,6 @@ pub fn Route.beats(self, other: Route) -> Bool {
 proof fn names_join(left: [u8], right: [u8]) {
   claim names(left + ['/'] + right) == names(left) + names(right)
 
+  // A slash ends one part and begins the next, so neither side's names are changed by the other.
   parts_join(left, '/', right)
 }

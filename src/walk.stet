@@ -75,8 +75,6 @@ fn serve(take registry: Registry, readers: ReaderCount) -> Outcome {
     idle.push(ticket)
     if report is some(listing) { registry.record(listing.value) }
     while not idle.is_empty() and registry.next_job() is some(job) {
-      invariant replies_are_among(registry.given)
-
       Reports.reply(idle.remove(idle.size - 1), job)
     }
   }

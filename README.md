@@ -27,8 +27,9 @@ disks. Several readers list folders in parallel, and the output is the same whic
 **The list** goes to standard output when the walk ends, sorted bytewise. An object, known by its
 device and inode, gets the path found with the fewest components, and a tie goes to the one that
 sorts first. What a folder holds is found under the folder's own listed path, so if `lib-old` is a
-link to `lib`, the list has `lib/x` and not `lib-old/x`. A path that has a control character, or
-begins with `"`, is quoted as in C.
+link to `lib`, the list has `lib/x` and not `lib-old/x`. Under a depth limit, it's also found from any
+starting folder that reaches the folder with more depth to spare. A path that has a control
+character, or begins with `"`, is quoted as in C.
 
 No path is printed twice. A link that's given as a starting folder is always followed, so
 `treewalk home home/data` follows the link `home/data` and no others. That path is printed once, and
@@ -53,26 +54,31 @@ links to `releases/v2`, then `treewalk --follow site` reads that folder only as 
 | `can't read: PATH: REASON` | PATH, or what's below it, may be missing from the list. |
 
 The exit code is 0 if the list is complete, whatever loops and broken links there are. It's 1 after a
-`can't read`, 2 for a wrong command line, and 3 if output was lost.
+`can't read`, 2 for a wrong command line, and 3 if output was lost. If a pipe's reader goes away, as
+with `| head`, it's 141.
 
 The list is held in memory. On four cores, a million cached files took 2 to 3 s and 250 MB, or
 360 MB with a depth limit.
 
 ## What's proved, and what's tested
-These are proved of the visited set (src/visited.stet), for any paths that it's offered, in any order:
-- It keeps exactly one path for each object that was offered within the depth limit.
-- That path is one that was offered for the object, and no other within the limit has fewer
-  components, or has as many and sorts before it.
-- Its list is sorted, has every path that it kept and no others, and has none twice.
-- No path in the list is deeper than the limit.
-- It never gives out the same folder to be read twice.
+The proofs are about runs that end, and that don't panic. They take the disk's word for devices and
+inodes, and begin once the command line has been read.
 
-It's also proved that the list that a walk returns has no path twice, and that quoting leaves no
-newline in a path.
+| What's proved | Where the proof stops |
+|-|-|
+| **One path each.** The list has one path for each object that was found within the depth limit, and no others. It's sorted, and has no path twice. | Working out which object a name leads to is only tested. |
+| **The shortest.** No other path that was found for the object within the limit has fewer names, or has as many and sorts before it. The names are counted in the path itself. | That the right paths are found, and the same ones under any schedule, is only tested. |
+| **The depth limit.** Each path begins with the names of a starting folder that you gave, and has no more names after those than the limit. | That a name from the disk isn't empty and has no slash is checked at run time. |
+| **No folder is read twice.** Readers are sent only folders that the visited set has claimed, and none twice. A reader lists only the folder that it was last sent, once, and after the open folder has shown that device and inode. | That the mailbox hands each reply to one reader, unchanged, is only tested. So is that the walk ends. |
+| **Nothing that's found is dropped.** Every starting folder, and every name and problem that a reader hands in, is considered for the list or goes in the report. The walk isn't finished until each folder found with depth to spare has been given out. | That the walk is finished before anything is printed is checked at run time. That a reader hands in every name that isn't skipped, and that a folder reached again with more depth left gets that depth, are only tested. |
+| **What's printed** is the walk's list, whole and in order, and a line for each thing in its report, unless output is lost. | Finding the loops, and the report's order and wording, are only tested. |
+| **Quoting** leaves no ASCII control character in a path, and can be undone, so different paths never get the same line. | That `-0` turns it off is only tested. |
+| **The exit code** after a walk is 3 if a write failed, or else 1 if the report has a `can't read`, or else 0. | That each failure on the disk becomes a `can't read` is only tested, as are 2 and 141. |
 
-The rest is only tested: that the walk offers every path that it should and reads only the folders
-that it's given, building paths and counting a starting folder's components, reading the disk,
-skipping, the report and printing, including that quoting keeps different paths apart. The tests
-compare the whole program with a model that tries every path, check at every step of simulated
-schedules that no inode was read twice, fail each call on the disk in turn, and run the built program
-on real trees.
+Patterns are only tested too. The tests:
+- Compare the whole program with a plain walk, on drawn tangles with several starting folders, depth
+  limits, patterns, link cycles, and names such as `lib` and `lib-old`. Without a pattern that has a
+  slash, the plain walk is in turn compared with a search of every path.
+- Check at every step of simulated schedules that no inode was read twice, on those tangles too.
+- Fail each call on the disk in turn, lose the output, and give different disks the same inodes.
+- Run the built program on real trees, with 1 to 255 readers.

@@ -88,6 +88,9 @@ expect quote_if_needed(`a b/é\"`) == `a b/é\"`.bytes
 expect quote_if_needed("a\n\t\u{1b}\u{7f}\\\"") == `"a\n\t\033\177\\\""`.bytes
 expect quote_if_needed(`"a`) == `"\"a"`.bytes
 
+expect report_line(Finding { path: "r/a\nb".bytes, problem: :replaced })
+  == "can't read: \"r/a\\nb\": it was replaced during the walk\n".bytes
+
 test "different paths are never printed as the same line" {
   var paths: List<List<u8>> = [[]]
   for _ in 0..5 {

@@ -62,7 +62,7 @@ The list is held in memory. On four cores, a million cached files took 2 to 3 s 
 
 ## What's proved, and what's tested
 The proofs are about runs that end, and that don't panic. They take the disk's word for devices and
-inodes, and begin once the command line has been read.
+inodes. That a valid command line starts a walk, with the options that it gives, is only tested.
 
 | What's proved | Where the proof stops |
 |-|-|

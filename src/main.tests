@@ -146,6 +146,16 @@ test "what's skipped isn't entered or reported, but may be listed by another nam
   )
 }
 
+test "a pattern for an absolute path doesn't skip a relative one, or the reverse" with scenarios {
+  with_tree(["/srv/cache/page", "srv/cache/notes"], () => {
+    expect run_command("-s /srv/cache /srv srv")
+      == CommandResult { stdout: "/srv\nsrv\nsrv/cache\nsrv/cache/notes\n" }
+    expect run_command("-s ./srv/cache /srv ./srv")
+      == CommandResult { stdout: "./srv\n/srv\n/srv/cache\n/srv/cache/page\n" }
+    expect run_command("-s '**/srv/cache' /srv srv") == CommandResult { stdout: "/srv\nsrv\n" }
+  })
+}
+
 test "a pattern with a slash sees only the paths that are found" with scenarios {
   files = ["site/releases/v2/cache/page", "site/releases/v2/index"]
   with_tree(files, [("site/current", "releases/v2")], () => {

@@ -36,8 +36,10 @@ No path is printed twice. A link that's given as a starting folder is always fol
 stands for both the link and what it leads to.
 
 **A pattern** is a shell glob, with `**` and `{a,b}`. With no slash it's matched against each name,
-and otherwise against the whole path as it would be printed, as in `demo/a/*.o` or `**/a/*.o`. It
-skips paths and not objects, so a file that a link also leads to can still be listed by that name.
+and otherwise against the whole path as it would be printed, as in `demo/a/*.o` or `**/a/*.o`. A
+leading `./` is ignored, on both. A leading `/` isn't: `/a/b` is only for absolute paths, `a/b` only
+for relative ones, and `**/a/b` for either. A pattern skips paths and not objects, so a file that a
+link also leads to can still be listed by that name.
 
 A pattern with a slash sees only the paths that are found, which sets two limits. If `site/current`
 links to `releases/v2`, then `treewalk --follow site` reads that folder only as `site/current`, so:

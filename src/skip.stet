@@ -2,26 +2,49 @@
 import glob
 import system
 
-pub type Skip { patterns: List<glob.Pattern> }
+// A `glob.Pattern` ignores a leading slash, so each one is kept for the kind of path that it
+// spells.
+pub type Skip { for_absolute: List<glob.Pattern> = [], for_relative: List<glob.Pattern> = [] }
 
 pub data BadPattern { pattern: Text, cause: glob.Error }
 
-pub fn Skip.new_empty() -> Skip { Skip { patterns: [] } }
+pub fn Skip.new_empty() -> Skip { Skip {} }
 
 pub fn Skip.new(patterns: [Text]) -> Skip {
-  options = glob.Options { max_pattern_bytes: system.no_limit }
-  Skip {
-    patterns: patterns.map(pattern => {
-      glob.Pattern.read(pattern, options) catch cause { fail BadPattern { pattern, cause } }
-    }),
+  var skip = Skip {}
+  for pattern in patterns {
+    for choice in choices(pattern) { skip.add(choice) }
   }
+
+  skip
+}
+
+fn parse(pattern: Str) -> glob.Pattern {
+  options = glob.Options { max_pattern_bytes: system.no_limit }
+  glob.Pattern.read(pattern, options) catch cause { fail BadPattern { pattern, cause } }
+}
+
+// Braces may hold both kinds of path, as in `{/a/b,c/d}`.
+fn choices(pattern: Text) -> List<Text> {
+  if not pattern.has('/') { return [pattern] }
+  _ = parse(pattern)
+  glob.expand_braces(pattern, system.no_limit) else panic("a valid pattern's braces expand")
+}
+
+fn Skip.add(edit self, pattern: Str) {
+  parsed = parse(pattern)
+  (first, rest) = pattern.cut('/')
+  begins_anywhere = rest is none or (first.size >= 2 and first.bytes.all(byte => byte == '*'))
+  if begins_anywhere or first.is_empty() { @for_absolute.push(parsed) }
+  if begins_anywhere or not first.is_empty() { @for_relative.push(parsed) }
 }
 
 // A pattern with no slash is matched against the last name, and any other against the whole path.
 pub fn Skip.matches(self, path: [u8]) -> Bool {
-  if @patterns.is_empty() { return false }
+  patterns = if path.starts_with("/") { @for_absolute[..] } else { @for_relative[..] }
+  if patterns.is_empty() { return false }
   text = system.decode_file_name(path)
-  @patterns.any(pattern => pattern.matches(text))
+  patterns.any(pattern => pattern.matches(text))
 }
 
 test "a pattern matches a name anywhere, or with a slash the whole path" {
@@ -39,3 +62,5 @@ test "a pattern matches a name anywhere, or with a slash the whole path" {
 
 expect Skip.new(["*.o"]).matches([0xff, '.', 'o'])
 expect Skip.new(["build/"]) fails BadPattern { pattern: "build/", .. }
+expect Skip.new([`{!*,#*}`]).matches("r/!old")
+expect Skip.new([`{a/b,build/}`]) fails BadPattern { pattern: `{a/b,build/}`, .. }

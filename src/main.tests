@@ -207,6 +207,21 @@ test "a route may pass through more links than the system follows at once" with 
   })
 }
 
+test "a chain of links that's too long to follow isn't called a cycle" with scenarios {
+  chain = List.filled_by(39, i => ("out/{i}", "{i + 1}"))
+  links = chain.map(link => (link.0[..], link.1[..])) + [("r/x", "../out/0"), ("link", "r")]
+  with_tree(["r/file", "out/39/photo"], links, () => {
+    expect run_command("-L r") == CommandResult { stdout: "r\nr/file\nr/x\nr/x/photo\n" }
+
+    // The start is the 41st link.
+    expect run_command("-L link") == CommandResult {
+      exit_code: 1,
+      stdout: "link\nlink/file\n",
+      stderr: "can't read: link/x: the path or the operation is invalid\n",
+    }
+  })
+}
+
 test "a name with a newline stays one item" with scenarios {
   with_tree(["r/a\nb"], () => {
     expect run_command("r") == CommandResult { stdout: "r\n\"r/a\\nb\"\n" }

@@ -68,6 +68,23 @@ def test_tree_deeper_than_a_path_can_be():
     subprocess.run(["rm", "-r", "deep"], check=True)
 
 
+def test_chain_of_links_with_no_usable_real_path():
+    # The working folder is too deep to be named from the top, so folders are opened through links.
+    top = os.getcwd()
+    for folder in ["far"] + ["x" * 100] * 45:
+        os.mkdir(folder)
+        os.chdir(folder)
+    for i in range(60):
+        os.mkdir(f"{i}")
+    for i in range(59):
+        os.symlink(f"../{i + 1}", f"{i}/n")
+    result = walk("-L", "0")
+    os.chdir(top)
+    subprocess.run(["rm", "-r", "far"], check=True)
+    complaint = f"can't read: 0{'/n' * 41}: the path or the operation is invalid"
+    assert result == (1, [b"0" + b"/n" * i for i in range(41)], [complaint]), result
+
+
 def test_same_inode_on_other_disks():
     # On Linux each of these is usually inode 1 of its own disk. Their contents aren't read.
     os.mkdir("disks")

@@ -87,3 +87,61 @@ test "nor is one that has been replaced by the same inode on another disk" {
   io.rename("other", "r")
   with Fs, Disk, FileInfo = ManyDisks {} { expect refusal(job, false) == :replaced }
 }
+
+// How the link c/N/link leads to the next one.
+table Hop      | links: Int {
+  relative     | 1
+  absolute     | 1
+  not_last     | 1  // the next link isn't the last name in the target
+  through_same | 2  // by way of one link that every such hop passes through
+  hard_linked  | 2  // every such hop is one inode, as in snapshots made by `cp -al`
+}
+
+type ChainLength = Size where 1 <= it <= 50
+type ChainEnd = folder | nothing | back_to(u8)
+
+fn make_hop(hop: Hop, from: Int, to: Int) {
+  io.make_folders(system.any_path("c/{from}"))
+  link = system.any_path("c/{from}/link")
+  match hop {
+    :relative => file_details.make_symlink(system.any_path("../{to}/link"), link)
+    :absolute => file_details.make_symlink(system.any_path("/here/c/{to}/link"), link)
+    :not_last => file_details.make_symlink(system.any_path("../{to}/link/."), link)
+    :through_same => file_details.make_symlink(system.any_path("../same/{to}/link"), link)
+    :hard_linked => {
+      file_details.make_symlink(system.any_path("../{to}"), system.any_path("c/{from}/next"))
+      file_details.make_hard_link("c/shared", link)
+    }
+  }
+}
+
+test "a chain of links is called a cycle just if it leads back into itself" (
+  first: Hop,
+  others: List<Hop>,
+  length: ChainLength,
+  end: ChainEnd,
+) {
+  io.make_folders("c")
+  file_details.make_symlink(".", "c/same")
+  file_details.make_symlink("next/link", "c/shared")
+  kinds = [first] + others
+  hops = List.filled_by(length, at => kinds[at % kinds.size])
+  for at, hop in hops {
+    make_hop(
+      hop,
+      at,
+      if at == length - 1 and end is :back_to(pick) { pick % length } else { at + 1 },
+    )
+  }
+
+  last = "c/{length}/link"
+  if end is :folder { io.make_folders(system.any_path(last)) }
+  expected: Target = match end {
+    :back_to(_) => :problem(:link_cycle(file_details.link_target("c/0/link")))
+    _ if hops.sum(hop => hop.links) > 40 => :problem(:unreadable(:invalid))
+    :nothing => :problem(:broken_link(file_details.link_target("c/0/link")))
+    :folder => :folder(job_for(last).id, "/here/{last}".bytes)
+  }
+
+  expect targets("c/0", true)[0] == expected
+}

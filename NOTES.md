@@ -34,3 +34,6 @@
 - A listed path may be longer, or pass through more links, than the system accepts in one call. A
   link that's more than about 4,096 bytes down a path of real folders can't be followed, and is
   reported as unreadable.
+- A link is reported as unreadable if it isn't a cycle but takes more than the system's 40 links to
+  follow. The links in its starting folder's path count too, and so do those on the way to a folder
+  that can't be reached from `/`. A cycle that takes more than 100 links to close is reported so too.

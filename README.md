@@ -51,7 +51,7 @@ links to `releases/v2`, then `treewalk --follow site` reads that folder only as 
 | Line | Meaning |
 |-|-|
 | `loop: PATH -> FOLDER` | PATH leads to the folder that's listed as FOLDER, and from there back to PATH. |
-| `link cycle: PATH -> TARGET` | The link only leads to more links. It isn't listed. |
+| `link cycle: PATH -> TARGET` | The link leads into links that go round in a circle. It isn't listed. |
 | `broken link: PATH -> TARGET` | The link leads to nothing. It isn't listed. |
 | `can't read: PATH: REASON` | PATH, or what's below it, may be missing from the list. |
 

@@ -9,6 +9,7 @@ import ./skip { Skip }
 import ./visited { ObjectId }
 
 const too_many_links = 40     // ELOOP
+const max_links_traced = 100  // Each link of a ring is traced, so this keeps the work linear.
 const max_piece_bytes = 4000  // The system takes about 4,096 bytes of a path in one call.
 
 pub data Reader { follows_links: Bool, skip: Skip = Skip.new_empty() }
@@ -75,7 +76,7 @@ fn Reader.entry(self, job: Job, folder: io.Folder, name: Str) -> Entry? {
   target: Target = {
     stat = try folder.stat(name)
     if stat.kind is :link and @follows_links {
-      follow(path_of(join(job.location, raw_name)))
+      follow(job.location, raw_name)
     } else {
       target_of(stat)
     }
@@ -86,11 +87,16 @@ fn Reader.entry(self, job: Job, folder: io.Folder, name: Str) -> Entry? {
   Entry { name: raw_name, target }
 }
 
-fn follow(link: Path) -> Target {
+fn follow(location: [u8], name: [u8]) -> Target {
+  link = path_of(join(location, name))
   FileInfo.forget_causes()
   stat = io.stat(link) catch e {
     // `e.reason` is the same for a cycle as for a path that's too long.
     if FileInfo.take_cause(e.reason)?.number != too_many_links { fail e }
+
+    // So is the system's own error for a chain that does end, but after more than 40 links.
+    var links_left = max_links_traced
+    if trace_links(location, name, [], edit links_left) is not :cycle { fail e }
     return :problem(:link_cycle(file_details.link_target(link)))
   }
 
@@ -100,6 +106,43 @@ fn follow(link: Path) -> Target {
   } else {
     target_of(found)
   }
+}
+
+type Trace = ends_at(List<u8>) | cycle | unknown
+
+// One link can have names in several folders, and lead somewhere else from each.
+data LinkInFolder { link: ObjectId, folder: ObjectId }
+
+// Goes along a path from a folder, one link at a time. It's a cycle if it comes to one of the links
+// that it's still in the middle of following.
+fn trace_links(from: [u8], path: [u8], following: [LinkInFolder], edit links_left: Int) -> Trace {
+  var at: List<u8> = if path.starts_with("/") { ['/'] } else { from }
+  for name in path.split('/') {
+    if name.is_empty() { continue }
+    next = join(at, name)
+    found = file_details.metadata(path_of(next), follow: false) else return :unknown
+    if found.kind is not :link {
+      at = next
+      continue
+    }
+
+    link = LinkInFolder {
+      link: ObjectId { device: found.device, inode: found.inode },
+      folder: id_of(io.stat(path_of(at)) else return :unknown),
+    }
+
+    if following.has(link) { return :cycle }
+    if links_left == 0 { return :unknown }
+    links_left -= 1
+    target = file_details.link_target(path_of(next))
+    at = match trace_links(at, target, following + [link], edit links_left) {
+      :ends_at(end) => end
+      :cycle => return :cycle
+      :unknown => return :unknown
+    }
+  }
+
+  :ends_at(at)
 }
 
 // Returns none if the link's folder can't be reached from the top, as when a folder above the

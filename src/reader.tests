@@ -145,3 +145,15 @@ test "a chain of links is called a cycle just if it leads back into itself" (
 
   expect targets("c/0", true)[0] == expected
 }
+
+test "a ring of links that's too long to trace is unreadable" {
+  size = each(100, 101)
+  for at in 0..size { make_hop(:relative, at, (at + 1) % size) }
+  problem: Problem = if size == 100 {
+    :link_cycle("../1/link".bytes)
+  } else {
+    :unreadable(:invalid)
+  }
+
+  expect targets("c/0", true) == [:problem(problem)]
+}

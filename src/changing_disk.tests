@@ -1,33 +1,49 @@
 // Runs the whole program while another one changes the tree, before each call on the disk in turn.
+import file_details
 import sim
 import system
+import unix { FileControl, FileInfo }
 import server/scenarios { CommandResult, run_command }
 import ./main
 
-// Does what two saves in a row do on a real disk. The first file is replaced by a new one, and the
-// inode that this frees goes to the file that replaces the second. The fake never reuses an inode.
-fn pass_inode(from: Str, to: Str) {
+// Returns how a command ended, and whether it got as far as the operation that the change is
+// before.
+fn run_with_change(
+  arguments: Text,
+  operation: Int,
+  change: concurrent fn(),
+) -> (CommandResult, Bool) {
+  (result, changed) =
+    sim.pause_at_file_operation(operation, 1m, () => run_command(arguments), _ => change())
+  (result, changed is not none)
+}
+
+fn rename(from: Str, to: Str) {
   scenarios.main_host().edit_disk(disk => {
     with Fs = edit disk {
       expect Fs.rename(:path(system.any_path(from)), :path(system.any_path(to))) is :done
     }
-
-    disk.write_file(from, "new")
   })
+}
+
+fn write(path: Str) {
+  scenarios.main_host().edit_disk(disk => disk.write_file(path, "new"))
+}
+
+// Does what two saves in a row do on a real disk. The first file is replaced by a new one, and the
+// inode that this frees goes to the file that replaces the second. The fake never reuses an inode.
+fn pass_inode(from: Str, to: Str) {
+  rename(from, to)
+  write(from)
 }
 
 test "a file that gets another's inode during the walk is listed or reported" with scenarios {
   files = ["r/a/first", "r/b/second"].map(path => (path, "".bytes))
   scenarios.run(main.main, autostart: false, files: files, () => {
     operation = each(1..=30)
-    (result, change) = sim.pause_at_file_operation(
-      operation,
-      1m,
-      () => run_command("-j 1 r"),
-      _ => pass_inode("r/b/second", "r/a/first"),
-    )
-
-    if operation == 30 { expect change is none }  // So every call has had its turn.
+    (result, is_changed) =
+      run_with_change("-j 1 r", operation, () => pass_inode("r/b/second", "r/a/first"))
+    if operation == 30 { expect not is_changed }  // So every call has had its turn.
     if result.exit_code == 0 {
       expect result == CommandResult { stdout: "r\nr/a\nr/a/first\nr/b\nr/b/second\n" }
       return
@@ -38,5 +54,108 @@ test "a file that gets another's inode during the walk is listed or reported" wi
       stdout: "r\nr/a\nr/a/first\nr/b\n",
       stderr: "can't read: r/b/second: it was taken for r/a/first, and one of them has changed\n",
     }
+  })
+}
+
+table File | path: Str {
+  top      | "r/top"
+  a_x      | "r/a/x"
+  a_y      | "r/a/y"
+  b_x      | "r/b/x"
+  deep     | "r/b/deep/x"
+}
+
+table Folder | path: Str {
+  r          | "r"
+  a          | "r/a"
+  b          | "r/b"
+  deep       | "r/b/deep"
+}
+
+type Change =
+  | pass_inode(File, File)
+  | move_over(File, File)
+  | write(File)
+  | touch(Folder)  // changes the folder's times, and leaves the same names in it
+
+type Operation = Int where 1 <= it <= 60
+
+data Run {
+  hard_link_to: File,      // from r/a/hard
+  link_to: File,           // from r/b/link
+  folder_link_to: Folder,  // from r/b/deep/in
+  follows: Bool,
+  starts_at_link: Bool,
+  has_limit: Bool,
+  has_one_reader: Bool,
+  change: Change,
+  operation: Operation,
+}
+
+fn Run.make_links(self) {
+  scenarios.main_host().edit_disk(disk => {
+    with Fs, Disk, FileInfo, FileControl = edit disk {
+      file_details.make_hard_link(system.any_path(@hard_link_to.path), "r/a/hard")
+      file_details.make_symlink(system.any_path("/here/{@link_to.path}"), "r/b/link")
+      file_details.make_symlink(system.any_path("/here/{@folder_link_to.path}"), "r/b/deep/in")
+    }
+  })
+}
+
+fn Run.arguments(self) -> Text {
+  var words: List<Text> = ["r", if @has_one_reader { "-j 1" } else { "-j 3" }]
+  if @follows { words.push("-L") }
+  if @starts_at_link { words.push("r/b/link") }
+  if @has_limit { words.push("-d 3") }
+  words.join(" ")
+}
+
+fn Change.make(self) {
+  match self {
+    :pass_inode(from, to) => pass_inode(from.path, to.path)
+    :move_over(from, to) => rename(from.path, to.path)
+    :write(file) => write(file.path)
+    :touch(folder) => {
+      rename(File.top.path, "{folder.path}/visitor")
+      rename("{folder.path}/visitor", File.top.path)
+    }
+  }
+}
+
+// Returns the inode that each name in the tree stands for, if it leads to one.
+fn Run.inodes(self) -> Map<Text, Int> {
+  names = File.all.map(file => file.path)
+    + Folder.all.map(folder => folder.path)
+    + ["r/a/hard", "r/b/link", "r/b/deep/in"]
+  scenarios.main_host().edit_disk(disk => {
+    with Fs, Disk, FileInfo = edit disk {
+      Map.of_pairs(names.filter_map(name => {
+        follow = @follows or (@starts_at_link and name == "r/b/link")
+        (Text(name), (try file_details.metadata(system.any_path(name), follow)).inode)
+      }))
+    }
+  })
+}
+
+test "whenever the tree changes, what's there throughout is listed or reported" (run: Run)
+    with scenarios {
+  files = File.all.map(file => (file.path, "".bytes))
+  scenarios.run(main.main, autostart: false, files: files, () => {
+    run.make_links()
+    undisturbed = run_command(run.arguments())
+    before = run.inodes()
+    (result, _) = run_with_change(run.arguments(), run.operation, () => run.change.make())
+    after = run.inodes()
+
+    // A name may be listed under another that led to the same object, before or after the change.
+    listed = result.stdout.lines()
+    for name, inode in after {
+      expect listed.any(path => before.get(path) == before[name] or after.get(path) == inode)
+        or (result.exit_code == 1 and result.stderr.contains("can't read: {name}: "))
+    }
+
+    // It's no cause for a report, or a second line, that an object changed between two of its
+    // names.
+    if run.change is :write(_) | :touch(_) { expect result == undisturbed }
   })
 }

@@ -31,6 +31,9 @@
   lists `r/lib` and `r/lib-old/x`.
 - A name that's removed during the walk may be left out with no report. A folder that's removed or
   replaced after it was found, and before it's read, is listed and reported as unreadable.
+- If an inode's change time differs between two of its names, both are looked at again after the
+  walk. The one that isn't listed is reported as unreadable, unless it's gone or they still lead to
+  one object. If the disk shows the same change time for two files, they're taken for one.
 - A listed path may be longer, or pass through more links, than the system accepts in one call. A
   link that's more than about 4,096 bytes down a path of real folders can't be followed, and is
   reported as unreadable.

@@ -55,16 +55,20 @@ links to `releases/v2`, then `treewalk --follow site` reads that folder only as 
 | `broken link: PATH -> TARGET` | The link leads to nothing. It isn't listed. |
 | `can't read: PATH: REASON` | PATH, or what's below it, may be missing from the list. |
 
+If files are saved or moved during the walk, an inode can pass from one name to another. Only one of
+the two is listed, and the other gets a `can't read`, saying which path it was taken for.
+
 The exit code is 0 if the list is complete, whatever loops and broken links there are. It's 1 after a
 `can't read`, 2 for a wrong command line, and 3 if output was lost. If a pipe's reader goes away, as
 with `| head`, it's 141.
 
-The list is held in memory. On four cores, a million cached files took 2 to 3 s and 250 MB, or
-360 MB with a depth limit.
+The list is held in memory. On four cores, a million cached files took 1 to 3 s and 285 MB, or
+380 MB with a depth limit.
 
 ## What's proved, and what's tested
 The proofs are about runs that end, and that don't panic. They take the disk's word for devices and
-inodes. That a valid command line starts a walk, with the options that it gives, is only tested.
+inodes, and noticing that an inode has passed to another file is only tested. That a valid command
+line starts a walk, with the options that it gives, is only tested.
 
 | What's proved | Where the proof stops |
 |-|-|
@@ -83,4 +87,5 @@ Patterns are only tested too. The tests:
   slash, the plain walk is in turn compared with a search of every path.
 - Check at every step of simulated schedules that no inode was read twice, on those tangles too.
 - Fail each call on the disk in turn, lose the output, and give different disks the same inodes.
+- Save, move or write files before a drawn call on the disk, and look for names that go missing.
 - Run the built program on real trees, with 1 to 255 readers.

@@ -23,6 +23,9 @@ fn rename(from: Str, to: Str) {
     with Fs = edit disk {
       expect Fs.rename(:path(system.any_path(from)), :path(system.any_path(to))) is :done
     }
+
+    // Linux gives a renamed file a new change time, but the fake only does that for a write.
+    disk.write_file(to, "moved")
   })
 }
 
@@ -31,7 +34,7 @@ fn write(path: Str) {
 }
 
 // Does what two saves in a row do on a real disk. The first file is replaced by a new one, and the
-// inode that this frees goes to the file that replaces the second. The fake never reuses an inode.
+// inode that this frees goes to the file that replaces the second.
 fn pass_inode(from: Str, to: Str) {
   rename(from, to)
   write(from)
@@ -74,6 +77,7 @@ table Folder | path: Str {
 
 type Change =
   | pass_inode(File, File)
+  | save(File, File)  // as an editor does, by renaming a new file over each
   | move_over(File, File)
   | write(File)
   | touch(Folder)  // changes the folder's times, and leaves the same names in it
@@ -113,6 +117,10 @@ fn Run.arguments(self) -> Text {
 fn Change.make(self) {
   match self {
     :pass_inode(from, to) => pass_inode(from.path, to.path)
+    :save(first, second) => for file in [first, second] {
+      write("draft")
+      rename("draft", file.path)
+    }
     :move_over(from, to) => rename(from.path, to.path)
     :write(file) => write(file.path)
     :touch(folder) => {
@@ -147,11 +155,14 @@ test "whenever the tree changes, what's there throughout is listed or reported" 
     (result, _) = run_with_change(run.arguments(), run.operation, () => run.change.make())
     after = run.inodes()
 
-    // A name may be listed under another that led to the same object, before or after the change.
-    listed = result.stdout.lines()
+    reported =
+      result.stderr.lines().filter_map(line => (try line.strip_prefix("can't read: ")).cut(':').0)
+    expect result.exit_code == if reported.is_empty() { 0 } else { 1 }
+
+    // A name may go under another that led to the same object, before or after the change.
+    mentioned = result.stdout.lines() + reported
     for name, inode in after {
-      expect listed.any(path => before.get(path) == before[name] or after.get(path) == inode)
-        or (result.exit_code == 1 and result.stderr.contains("can't read: {name}: "))
+      expect mentioned.any(path => before.get(path) == before[name] or after.get(path) == inode)
     }
 
     // It's no cause for a report, or a second line, that an object changed between two of its

@@ -1,5 +1,5 @@
 // What the registry and the readers tell each other.
-import system { FsError }
+import system { FileTime, FsError }
 import ./route { Name, Route }
 import ./visited { ObjectId }
 
@@ -9,8 +9,8 @@ pub data Job { id: ObjectId, route: Route, location: List<u8> }
 
 // What a name leads to. Anything but a folder counts as a file, even a link that isn't followed.
 pub type Target =
-  | file(ObjectId)
-  | folder(id: ObjectId, real_path: List<u8>?)  // only a followed link has a real path
+  | file(id: ObjectId, changed: FileTime)
+  | folder(id: ObjectId, changed: FileTime, real_path: List<u8>?)  // only a link has a real path
   | problem(Problem)
 
 pub type Problem =
@@ -18,7 +18,8 @@ pub type Problem =
   | broken_link(target: List<u8>)
   | link_cycle(target: List<u8>)  // links that only lead to each other
   | unreadable(FsError)
-  | replaced  // another object took a folder's place before it was read
+  | replaced                        // another object took a folder's place before it was read
+  | taken_for(listed_as: List<u8>)  // was seen with the inode of what's now another object
 
 pub data Entry { name: Name, target: Target }
 
@@ -28,5 +29,5 @@ pub data Listing { job: Job, entries: List<Entry> = [], problem: Problem? = none
 // Returns true if something may be missing from the list because of this problem.
 pub table leaves_gap(problem: Problem) -> Bool {
   :folder_loop(_) or :broken_link(_) or :link_cycle(_) => false
-  :unreadable(_) or :replaced                          => true
+  :unreadable(_) or :replaced or :taken_for(_)         => true
 }

@@ -82,11 +82,17 @@ fn walk_folders(options: Options, skip: Skip) -> Outcome {
   }
 
   disk = Reader { follows_links: options.follow, skip }
-  walk.run(
+  var outcome = walk.run(
     registry,
     options.readers else min(cores.count(), walk.max_readers),
     job => disk.read(job),
   )
+
+  outcome.add_findings(outcome.doubts.filter_map(doubt => {
+    Finding { path: doubt.route.path, problem: try disk.look_again(doubt) }
+  }))
+
+  outcome
 }
 
 spec fn list_text(paths: [List<u8>], ends_with_nul: Bool) -> [u8] {
@@ -126,7 +132,9 @@ fn print_report(findings: [Finding]) -> Bool {
 spec fn was_output_lost() -> Bool { print_paths failed _ or print_report returned false }
 
 spec fn has_gap(outcome: Outcome) -> Bool {
-  any finding in outcome.findings { finding.problem is :unreadable(_) | :replaced }
+  any finding in outcome.findings {
+    finding.problem is :unreadable(_) | :replaced | :taken_for(_)
+  }
 }
 
 fn main() -> u8 {

@@ -81,6 +81,11 @@ pub fn report_line(finding: Finding) -> List<u8> {
     :link_cycle(target) => concat(["link cycle: ", path, " -> ", quote_if_needed(target), "\n"])
     :unreadable(reason) => concat(["can't read: ", path, ": {reason}\n"])
     :replaced => concat(["can't read: ", path, ": it was replaced during the walk\n"])
+    :taken_for(other) => {
+      reason =
+        concat(["it was taken for ", quote_if_needed(other), ", and one of them has changed"])
+      concat(["can't read: ", path, ": ", reason, "\n"])
+    }
   }
 }
 

@@ -2,9 +2,10 @@
 import file_details
 import io
 import system
-import unix { FileInfo }
-import ./listing { Entry, Job, Listing, Target }
-import ./route { join }
+import unix { FileInfo, Metadata }
+import ./doubts { Doubt }
+import ./listing { Entry, Job, Listing, Problem, Target }
+import ./route { Route, join }
 import ./skip { Skip }
 import ./visited { ObjectId }
 
@@ -16,7 +17,10 @@ pub data Reader { follows_links: Bool, skip: Skip = Skip.new_empty() }
 
 // Returns what a starting folder leads to. The user named it, so a link there is always followed.
 pub fn look_up_start(path: [u8]) -> Target {
-  stat = io.stat(path_of(path)) catch e { return :problem(:unreadable(e.reason)) }
+  stat = file_details.metadata(path_of(path), follow: true) catch e {
+    return :problem(:unreadable(e.reason))
+  }
+
   target_of(stat else return :problem(:unreadable(:missing)))
 }
 
@@ -39,7 +43,9 @@ pub fn Reader.read(self, job: Job) -> Listing {
     folder = open_folder(job.location)
 
     // The path may lead somewhere else by now, even to a folder that has been read.
-    if folder.stat() is not some(stat) or id_of(stat) != job.id {
+    if folder.stat() is not some(stat)
+        or stat.device != job.id.device
+        or stat.inode != job.id.inode {
       return Listing { job, problem: :replaced }
     }
 
@@ -74,7 +80,7 @@ fn Reader.entry(self, job: Job, folder: io.Folder, name: Str) -> Entry? {
   raw_name = system.raw_name_bytes(name)
   if @skip.matches(join(job.route.path, raw_name)) { return none }
   target: Target = {
-    stat = try folder.stat(name)
+    stat = try file_details.metadata_in(folder, name)
     if stat.kind is :link and @follows_links {
       follow(job.location, raw_name)
     } else {
@@ -90,7 +96,7 @@ fn Reader.entry(self, job: Job, folder: io.Folder, name: Str) -> Entry? {
 fn follow(location: [u8], name: [u8]) -> Target {
   link = path_of(join(location, name))
   FileInfo.forget_causes()
-  stat = io.stat(link) catch e {
+  stat = file_details.metadata(link, follow: true) catch e {
     // `e.reason` is the same for a cycle as for a path that's too long.
     if FileInfo.take_cause(e.reason)?.number != too_many_links { fail e }
 
@@ -102,7 +108,7 @@ fn follow(location: [u8], name: [u8]) -> Target {
 
   found = stat else return :problem(:broken_link(file_details.link_target(link)))
   if found.kind is :folder {
-    :folder(id_of(found), usable_real_path(link, found))
+    :folder(id_of(found), found.changed, usable_real_path(link, found))
   } else {
     target_of(found)
   }
@@ -126,11 +132,7 @@ fn trace_links(from: [u8], path: [u8], following: [LinkInFolder], edit links_lef
       continue
     }
 
-    link = LinkInFolder {
-      link: ObjectId { device: found.device, inode: found.inode },
-      folder: id_of(io.stat(path_of(at)) else return :unknown),
-    }
-
+    link = LinkInFolder { link: id_of(found), folder: id_at(at, follow: true) else return :unknown }
     if following.has(link) { return :cycle }
     if links_left == 0 { return :unknown }
     links_left -= 1
@@ -147,21 +149,40 @@ fn trace_links(from: [u8], path: [u8], following: [LinkInFolder], edit links_lef
 
 // Returns none if the link's folder can't be reached from the top, as when a folder above the
 // working one is closed. The folder is then opened through the link.
-fn usable_real_path(link: Path, folder: io.Stat) -> List<u8>? {
+fn usable_real_path(link: Path, folder: Metadata) -> List<u8>? {
   {
     real_path = system.raw_name_bytes(io.real_path(link))
-    stat = try io.stat(path_of(real_path))
-    if stat.is_same_file(folder) { real_path } else { none }
+    if id_at(real_path, follow: true) == id_of(folder) { real_path } else { none }
   } catch _ {
     none
   }
 }
 
-fn target_of(stat: io.Stat) -> Target {
-  if stat.kind is :folder { :folder(id_of(stat), none) } else { :file(id_of(stat)) }
+// Returns none if the route leads to what's listed for it after all, or has been removed.
+pub fn Reader.look_again(self, doubt: Doubt) -> Problem? {
+  {
+    id = try @id_now(doubt.route)
+    if @id_now(doubt.listed_as) == id { return none }
+    :taken_for(doubt.listed_as.path)
+  } catch e {
+    :unreadable(e.reason)
+  }
 }
 
-fn id_of(stat: io.Stat) -> ObjectId { ObjectId { device: stat.device, inode: stat.inode } }
+fn Reader.id_now(self, route: Route) -> ObjectId? {
+  id_at(route.path, follow: @follows_links or route.depth == 0)
+}
+
+fn id_at(path: [u8], follow: Bool) -> ObjectId? {
+  id_of(try file_details.metadata(path_of(path), follow))
+}
+
+fn target_of(stat: Metadata) -> Target {
+  id = id_of(stat)
+  if stat.kind is :folder { :folder(id, stat.changed, none) } else { :file(id, stat.changed) }
+}
+
+fn id_of(stat: Metadata) -> ObjectId { ObjectId { device: stat.device, inode: stat.inode } }
 
 // Following links to wherever they lead is this program's job, so no folder confines a path.
 fn path_of(bytes: [u8]) -> Path { system.any_path(system.decode_file_name(bytes)) }

@@ -7,8 +7,13 @@ import ./route { Route }
 with Fs, Disk, FileInfo, FileControl = FakeDisk.new()
 
 fn job_for(path: Str) -> Job {
-  :folder(id, _) = look_up_start(path) else panic("not a folder")
+  :folder(id, _, _) = look_up_start(path) else panic("not a folder")
   Job { id, route: Route.start(path), location: path.bytes }
+}
+
+fn folder_at(path: Str, real_path: List<u8>?) -> Target {
+  :folder(id, changed, _) = look_up_start(path) else panic("not a folder")
+  :folder(id, changed, real_path)
 }
 
 fn targets(path: Str, follows_links: Bool) -> List<Target> {
@@ -27,10 +32,11 @@ test "a followed link leads to its target's id, and any other is an object itsel
   file_details.make_symlink("..", "r/up")
   file_details.make_symlink("file", "r/link")
   file = look_up_start("r/file")
-  expect targets("r", true) == [file, file, :folder(job_for(".").id, "/here".bytes)]
-  expect targets("r", false) is [first, :file(link), :file(_)]
+  expect targets("r", true) == [file, file, folder_at(".", "/here".bytes)]
+  expect targets("r", false) is [first, :file(link, _), :file(_, _)]
     and first == file
-    and file != :file(link)
+    and file is :file(id, _)
+    and id != link
 }
 
 test "a link that leads nowhere is broken, or part of a cycle" {
@@ -66,7 +72,7 @@ test "a folder without a usable real path is left to be opened through its link"
   io.make_folders("r/a")
   file_details.make_symlink("a", "r/b")
   Disk.real_path.answer_next(:failed(:denied))
-  folder: Target = :folder(job_for("r/a").id, none)
+  folder = folder_at("r/a", none)
   expect targets("r", true) == [folder, folder]
 }
 
@@ -140,7 +146,7 @@ test "a chain of links is called a cycle just if it leads back into itself" (
     :back_to(_) => :problem(:link_cycle(file_details.link_target("c/0/link")))
     _ if hops.sum(hop => hop.links) > 40 => :problem(:unreadable(:invalid))
     :nothing => :problem(:broken_link(file_details.link_target("c/0/link")))
-    :folder => :folder(job_for(last).id, "/here/{last}".bytes)
+    :folder => folder_at(last, "/here/{last}".bytes)
   }
 
   expect targets("c/0", true)[0] == expected

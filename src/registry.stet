@@ -3,6 +3,7 @@
 // A folder can only be read once, so its path has to be final by then. The walk therefore goes in
 // rounds, each for the folders whose paths have the same number of components. A round begins when
 // the last one's listings are all in, since no better path to its folders can turn up after that.
+import ./doubts { Doubt, Doubts }
 import ./listing { Entry, Job, Listing, Problem, Target }
 import ./loops { Edge }
 import ./route { Route, join }
@@ -11,10 +12,11 @@ import ./visited { ObjectId, Visited, is_within }
 
 pub data Finding { path: List<u8>, problem: Problem }
 
-// The result of a walk. Both lists are sorted by path.
+// The result of a walk. The paths and the findings are sorted by path.
 pub type Outcome {
   pub readonly paths: List<List<u8>>,
   pub readonly findings: List<Finding>,
+  pub readonly doubts: List<Doubt>,          // for the caller to look at again
   pub readonly visited: ProofOnly<Visited>,  // as it was at the end
 }
   // The list has each object's best path and no others, in order.
@@ -29,6 +31,22 @@ pub type Outcome {
     every j in 0..i { @paths[j] != @paths[i] }
   }
 
+pub fn Outcome.add_findings(edit self, more: [Finding]) {
+  claim every finding in old @findings { @findings.has(finding) }
+  claim every finding in more { @findings.has(finding) }
+  claim @paths == old @paths and identical(@visited, old @visited)
+
+  @findings = in_order(@findings + more)
+}
+
+fn in_order(findings: [Finding]) -> List<Finding> {
+  claim every finding in findings { result.has(finding) }
+
+  var sorted = findings.sorted_by(finding => finding.path[..])
+  sorted.dedup()  // A starting folder may have been given twice.
+  sorted
+}
+
 // A folder's entries, and the least depth from which the walk has gone through them.
 data Kept { entries: List<Entry>, depth: Size }
 
@@ -40,6 +58,7 @@ pub type Registry {
   jobs_out: Size = 0,
   pub readonly findings: List<Finding> = [],
   edges: List<Edge> = [],
+  doubts: Doubts = Doubts.new(),
   kept: Map<ObjectId, Kept> = Map(),  // only under a depth limit, for `revisit`
   pub readonly given: ProofOnly<List<ObjectId>> = proof_only([]),  // the folders of all jobs so far
   pub readonly folders_found: ProofOnly<List<(ObjectId, Size)>> = proof_only([]),  // with depths
@@ -79,8 +98,8 @@ pub type Registry {
 // Returns true if what a route leads to is on its way to the list, or else to the report.
 pub spec fn Registry.has_noted(self, route: Route, target: Target) -> Bool {
   match target {
-    :file(id) => @visited.offers.has((id, route))
-    :folder(id, _) => @visited.offers.has((id, route)) and @folders_found.has((id, route.depth))
+    :file(id, _) => @visited.offers.has((id, route))
+    :folder(id, _, _) => @visited.offers.has((id, route)) and @folders_found.has((id, route.depth))
     :problem(problem) => @findings.has(Finding { path: route.path, problem })
   }
 }
@@ -101,9 +120,13 @@ pub fn Registry.start_at(edit self, route: Route, target: Target) {
 fn Registry.arrive(edit self, take route: Route, location: [u8], target: Target) {
   claim @has_noted(old route, target)
 
+  if target is :file(id, changed) | :folder(id, changed, _) {
+    @doubts.note(id, changed, route, @visited)
+  }
+
   match target {
-    :file(id) => @visited.offer(id, route)
-    :folder(id, real_path) => {
+    :file(id, _) => @visited.offer(id, route)
+    :folder(id, _, real_path) => {
       @visited.offer(id, route)
       @folders_found = proof_only(@folders_found + [(id, route.depth)])
       @waiting.push(Job { id, route, location: real_path else location })
@@ -191,7 +214,7 @@ pub fn Registry.record(edit self, listing: Listing) {
   if listing.problem is some(problem) { @findings.push(Finding { path: route.path, problem }) }
   for entry in listing.entries {
     child = route.child(entry.name)
-    if entry.target is :folder(to, _) {
+    if entry.target is :folder(to, _, _) {
       @edges.push(Edge { from: listing.job.id, to, path: child.path })
     }
 
@@ -229,7 +252,10 @@ pub fn Registry.outcome(self) -> Outcome {
   claim every finding in @findings { result.findings.has(finding) }
   claim identical(result.visited, @visited)
 
-  var findings = (@findings + @loop_findings()).sorted_by(finding => finding.path[..])
-  findings.dedup()  // A starting folder may have been given twice.
-  Outcome { paths: @visited.paths(), findings, visited: proof_only(@visited) }
+  Outcome {
+    paths: @visited.paths(),
+    findings: in_order(@findings + @loop_findings()),
+    doubts: @doubts.list(@visited),
+    visited: proof_only(@visited),
+  }
 }

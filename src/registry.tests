@@ -1,3 +1,4 @@
+import system { FileTime }
 import ./listing { Entry }
 import ./visited { ObjectId }
 
@@ -7,7 +8,8 @@ type Tree = List<(Int, Text, Int)>
 
 fn target_of(inode: Int) -> Target {
   id = ObjectId { device: 1, inode }
-  if inode >= 100 { :file(id) } else { :folder(id, none) }
+  changed = FileTime.from_seconds(0)
+  if inode >= 100 { :file(id, changed) } else { :folder(id, changed, none) }
 }
 
 fn list(tree: Tree, job: Job) -> Listing {

@@ -66,6 +66,11 @@ fn walk_folders(options: Options, skip: Skip) -> Outcome {
     }
   }
 
+  // Nor is one forgotten later: it's considered for this list, or is in this report.
+  claim if succeeds {
+    every Registry.start_at(_, route, target) returned _ { result.has_noted(route, target) }
+  }
+
   // No path has more names after those of its starting folder than the user's limit.
   claim if succeeds and options.max_depth is some(limit) {
     every path in result.paths {
@@ -77,6 +82,10 @@ fn walk_folders(options: Options, skip: Skip) -> Outcome {
 
   var registry = Registry.new(options.max_depth, skip)
   for folder in options.folders {
+    invariant every Registry.start_at(_, started, target) returned _ {
+      registry.has_noted(started, target)
+    }
+
     route = Route.start(system.raw_name_bytes(folder.text()))
     registry.start_at(route, reader.look_up_start(route.path))
   }

@@ -31,6 +31,14 @@ pub type Outcome {
     every j in 0..i { @paths[j] != @paths[i] }
   }
 
+// Returns true if what a route leads to was considered for the list, or else is in the report.
+pub spec fn Outcome.has_noted(self, route: Route, target: Target) -> Bool {
+  match target {
+    :file(id, _) | :folder(id, _, _) => @visited.offers.has((id, route))
+    :problem(problem) => @findings.has(Finding { path: route.path, problem })
+  }
+}
+
 pub fn Outcome.add_findings(edit self, more: [Finding]) {
   claim every finding in old @findings { @findings.has(finding) }
   claim every finding in more { @findings.has(finding) }

@@ -54,6 +54,18 @@ fn serve(take registry: Registry, readers: ReaderCount) -> Outcome {
     }
   }
 
+  // What was recorded is still there at the end.
+  claim if succeeds {
+    every Registry.record(_, listing) returned _ {
+      (every entry in listing.entries {
+        result.has_noted(listing.job.route.child(entry.name), entry.target)
+      })
+        and if listing.problem is some(problem) {
+          result.has_noted(listing.job.route, :problem(problem))
+        }
+    }
+  }
+
   // A reader is only given a folder that the registry has claimed, and none is given twice.
   claim before Reports.reply(_, reply) {
     if reply is some(job) {
@@ -70,6 +82,7 @@ fn serve(take registry: Registry, readers: ReaderCount) -> Outcome {
   var idle = List<mailbox.Ticket>()
   while idle.size < readers {
     invariant replies_are_among(registry.given)
+    invariant holds_all_recorded(registry)
 
     (ticket, report) = mailbox.receive(Reports) else fail NoAnswer {}
     idle.push(ticket)
@@ -82,6 +95,17 @@ fn serve(take registry: Registry, readers: ReaderCount) -> Outcome {
   // Every reader is idle and none could be given a job, so there's nothing left to read.
   for ticket in idle { Reports.reply(ticket, none) }
   registry.outcome()
+}
+
+spec fn holds_all_recorded(registry: Registry) -> Bool {
+  every Registry.record(_, listing) returned _ {
+    (every entry in listing.entries {
+      registry.has_noted(listing.job.route.child(entry.name), entry.target)
+    })
+      and if listing.problem is some(problem) {
+        registry.has_noted(listing.job.route, :problem(problem))
+      }
+  }
 }
 
 spec fn replies_are_among(folders: [ObjectId]) -> Bool {

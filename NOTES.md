@@ -6,6 +6,12 @@
   see that one. If `r/link` leads to `x/y`, then `treewalk -L -d 1 -s r/link/a r x/y` lists `x/y/a`,
   and `-s x/y/a` leaves it out even if a third starting folder leads to `x/y`. That's kept for now,
   since a pattern sees only the paths that are found. Should rule 2 say "the path that it's read by"?
+- **Should a pattern that stops one starting folder stop another with the same depth to spare?** It
+  does now, since only the first of them goes on through a folder. If `z/z/z` also leads to `x/y`, then
+  `-L -d 2 -s x/y/c r z/z/z` lists `z/z/z/c/d`, but adding `x/y` as a start leaves it out, with exit 0.
+- **Should a file that takes over another's inode during the walk be listed?** The spec knows an
+  object by its device and inode, so for now only one of the two is, and the other is reported with
+  exit 1. Listing both would suit backups of a busy tree, but might list one file twice.
 
 ## Rules that must always hold
 1. No file or folder is listed twice, however many names it has.
@@ -40,3 +46,5 @@
 - A link is reported as unreadable if it isn't a cycle but takes more than the system's 40 links to
   follow. The links in its starting folder's path count too, and so do those on the way to a folder
   that can't be reached from `/`. A cycle that takes more than 100 links to close is reported so too.
+- Each reader keeps a few files open. If the limit on open files is too low for `--readers`, as 256 is
+  for 255, the run stops with exit code 102, or reports the folders that it couldn't open.

@@ -28,7 +28,7 @@ disks. Several readers list folders in parallel, and the output is the same whic
 device and inode, gets the path found with the fewest components, and a tie goes to the one that
 sorts first. What a folder holds is found under the folder's own listed path, so if `lib-old` is a
 link to `lib`, the list has `lib/x` and not `lib-old/x`. Under a depth limit, it's also found from any
-starting folder that reaches the folder with more depth to spare. A path that has a control
+starting folder that reaches the folder with more depth to spare. A path that has an ASCII control
 character, or begins with `"`, is quoted as in C.
 
 No path is printed twice. A link that's given as a starting folder is always followed, so
@@ -59,8 +59,8 @@ If files are saved or moved during the walk, an inode can pass from one name to 
 the two is listed, and the other gets a `can't read`, saying which path it was taken for.
 
 The exit code is 0 if the list is complete, whatever loops and broken links there are. It's 1 after a
-`can't read`, 2 for a wrong command line, and 3 if output was lost. If a pipe's reader goes away, as
-with `| head`, it's 141.
+`can't read`, 2 for a wrong command line, and 3 if output was lost. If the list's reader goes away, as
+with `| head`, it's 141, and if the report's does, it's 3.
 
 The list is held in memory. On four cores, a million cached files took 1 to 3 s and 285 MB, or
 380 MB with a depth limit.

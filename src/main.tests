@@ -156,6 +156,30 @@ test "a pattern for an absolute path doesn't skip a relative one, or the reverse
   })
 }
 
+test "a run of slashes in a pattern counts as one" with scenarios {
+  files = ["home/note", "home/cache/big", "home/docs/cv", "home/docs/cache/x"]
+  with_tree(files + ["work/cache/big", "work/plan"], () => {
+    docs = "home/docs\nhome/docs/cache\nhome/docs/cache/x\nhome/docs/cv\n"
+    kept = "home\n{docs}home/note\n"
+    expect run_command("-s home//cache home/") == CommandResult { stdout: kept }
+    expect run_command("-s .//home///cache ./home/")
+      == CommandResult { stdout: kept.replace("home", "./home") }
+    expect run_command("-s '**//cache' home")
+      == CommandResult { stdout: "home\nhome/docs\nhome/docs/cv\nhome/note\n" }
+    expect run_command(`-s '{home/,work}/cache' home work`)
+      == CommandResult { stdout: "{kept}work\nwork/plan\n" }
+    expect run_command("-s 'home//*' home home//cache/")
+      == CommandResult { stdout: "home\nhome/cache\nhome/cache/big\n" }
+
+    // One is still only for the top level, and the other only for absolute paths.
+    expect run_command("-s .//cache -s //home/docs home")
+      == CommandResult { stdout: "home\nhome/cache\nhome/cache/big\n{docs}home/note\n" }
+
+    refused = run_command("-s home/cache// home")
+    expect refused.exit_code == 2 and refused.stdout == "" and refused.stderr.contains("slash")
+  })
+}
+
 test "a pattern with a slash sees only the paths that are found" with scenarios {
   files = ["site/releases/v2/cache/page", "site/releases/v2/index"]
   with_tree(files, [("site/current", "releases/v2")], () => {

@@ -275,13 +275,30 @@ fn Run.arguments(self) -> Text {
   words.join(" ")
 }
 
-test "the list and the report are the model's" (run: Run) with scenarios {
+// Runs a test's commands on a machine that has this tangle.
+fn Run.with_tangle(self, scene: fn()) {
   scenarios.run(main.main, autostart: false, files: files.map(path => (path[..], "".bytes)), () => {
     scenarios.main_host().edit_disk(disk => {
-      with Fs, Disk, FileInfo, FileControl = edit disk { run.make_links() }
+      with Fs, Disk, FileInfo, FileControl = edit disk { @make_links() }
     })
 
-    expect run_command(run.arguments()) == run.expected()
+    scene()
+  })
+}
+
+test "the list and the report are the model's" (run: Run) with scenarios {
+  run.with_tangle(() => { expect run_command(run.arguments()) == run.expected() })
+}
+
+test "doubling any slash in a pattern or a start changes nothing" (run: Run) with scenarios {
+  run.with_tangle(() => {
+    arguments = run.arguments()
+    expected = run_command(arguments)
+    for at, byte in arguments.bytes {
+      if byte == '/' {
+        expect run_command("{arguments[..at]}/{arguments[at..]}") == expected
+      }
+    }
   })
 }
 

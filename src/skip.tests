@@ -12,6 +12,16 @@ table Word | text: Str {
   above    | ".."
 }
 
+// The ways to write one of a pattern's slashes.
+table Slash     | text: Str {
+  single        | "/"
+  doubled       | "//"
+  tripled       | "///"
+  one_escaped   | `/\/`
+  one_in_braces | `{/,}/`
+  around_braces | `/{,}/`
+}
+
 type Part = word(Word) | one_name | any_names
 
 // One to three items after a root.
@@ -23,15 +33,18 @@ fn path_text(path: Spelling<Word>) -> Text {
   path.root.text + path.items().map(word => word.text).join("/")
 }
 
-fn pattern_text(pattern: Spelling<Part>) -> Text {
-  pattern.root.text
-    + pattern.items()
-      .map(part => match part {
-        :word(word) => word.text
-        :one_name => "*"
-        :any_names => "**"
-      })
-      .join("/")
+fn pattern_text(pattern: Spelling<Part>, slashes: [Slash; 3]) -> Text {
+  var text = pattern.root.text.replace("/", slashes[0].text)
+  for at, part in pattern.items() {
+    if at > 0 { text.add(slashes[at].text) }
+    text.add(match part {
+      :word(word) => word.text
+      :one_name => "*"
+      :any_names => "**"
+    })
+  }
+
+  text
 }
 
 fn fits(parts: [Part], words: [Word]) -> Bool {
@@ -56,13 +69,26 @@ fn should_skip(pattern: Spelling<Part>, path: Spelling<Word>) -> Bool {
 test "just the paths that a pattern spells are skipped, in braces or not" (
   first: Spelling<Part>,
   second: Spelling<Part>,
+  slashes: [Slash; 3],
   paths: List<Spelling<Word>>,
 ) {
-  separate = Skip.new([pattern_text(first), pattern_text(second)])
-  in_braces = Skip.new(["\{{pattern_text(first)},{pattern_text(second)}\}"])
+  patterns = [first, second].map(pattern => pattern_text(pattern, slashes))
+  separate = Skip.new(patterns)
+  in_braces = Skip.new(["\{{patterns.join(",")}\}"])
   for path in paths {
     expected = should_skip(first, path) or should_skip(second, path)
     expect separate.matches(path_text(path)) == expected
     expect in_braces.matches(path_text(path)) == expected
+  }
+}
+
+test "a pattern that ends in a slash is refused, however that's written" (
+  pattern: Spelling<Part>,
+  slashes: [Slash; 3],
+  end: Slash,
+) {
+  expect Skip.new([pattern_text(pattern, slashes) + end.text]) fails BadPattern {
+    cause: glob.Error { kind: :trailing_slash, .. },
+    ..,
   }
 }

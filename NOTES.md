@@ -24,6 +24,7 @@
 6. No path deeper than the limit is listed.
 7. No path is listed twice, whatever the starting folders and options. Where a link and what it leads
    to would have the same path, that path stands for both. Where their paths differ, both are listed.
+8. Doubling any slash in a pattern or a starting folder changes nothing about what's listed.
 
 ## Other rules
 - Components are the names in the whole path as it's printed, including those of the starting folder,

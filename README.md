@@ -38,8 +38,9 @@ stands for both the link and what it leads to.
 **A pattern** is a shell glob, with `**` and `{a,b}`. With no slash it's matched against each name,
 and otherwise against the whole path as it would be printed, as in `demo/a/*.o` or `**/a/*.o`. A
 leading `./` is ignored, on both. A leading `/` isn't: `/a/b` is only for absolute paths, `a/b` only
-for relative ones, and `**/a/b` for either. A pattern skips paths and not objects, so a file that a
-link also leads to can still be listed by that name.
+for relative ones, and `**/a/b` for either. A run of slashes counts as one, even if braces bring them
+together, as in `{a/,c}/b`. A pattern that ends in a slash is refused. A pattern skips paths and not
+objects, so a file that a link also leads to can still be listed by that name.
 
 A pattern with a slash sees only the paths that are found, which sets two limits. If `site/current`
 links to `releases/v2`, then `treewalk --follow site` reads that folder only as `site/current`, so:
@@ -85,6 +86,7 @@ Patterns are only tested too. The tests:
 - Compare the whole program with a plain walk, on drawn tangles with several starting folders, depth
   limits, patterns, link cycles, and names such as `lib` and `lib-old`. Without a pattern that has a
   slash, the plain walk is in turn compared with a search of every path.
+- Double each slash in those patterns and starting folders in turn, and expect the same output.
 - Check at every step of simulated schedules that no inode was read twice, on those tangles too.
 - Fail each call on the disk in turn, lose the output, and give different disks the same inodes.
 - Save, move or write files before a drawn call on the disk, and look for names that go missing.

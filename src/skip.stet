@@ -13,10 +13,22 @@ pub fn Skip.new_empty() -> Skip { Skip {} }
 pub fn Skip.new(patterns: [Text]) -> Skip {
   var skip = Skip {}
   for pattern in patterns {
-    for choice in choices(pattern) { skip.add(choice) }
+    // Spare slashes mustn't count toward how far braces may expand, and braces can make more.
+    for choice in choices(with_single_slashes(pattern)) { skip.add(with_single_slashes(choice)) }
   }
 
   skip
+}
+
+// Keeps only the first slash of each run. To a `glob.Pattern`, `\/` is a slash too.
+fn with_single_slashes(pattern: Str) -> Text {
+  var text = ""
+  for char in pattern.chars {
+    if char == '/' and text.ends_with(`/\`) { _ = text.pop() }
+    if char != '/' or not text.ends_with("/") { text.push_char(char) }
+  }
+
+  text
 }
 
 fn parse(pattern: Str) -> glob.Pattern {
@@ -64,3 +76,7 @@ expect Skip.new(["*.o"]).matches([0xff, '.', 'o'])
 expect Skip.new(["build/"]) fails BadPattern { pattern: "build/", .. }
 expect Skip.new([`{!*,#*}`]).matches("r/!old")
 expect Skip.new([`{a/b,build/}`]) fails BadPattern { pattern: `{a/b,build/}`, .. }
+
+test "spare slashes don't take a pattern past the limit on expanding its braces" {
+  expect Skip.new(["r{"/".repeat(2000)}{`{a,b}`.repeat(10)}"]).matches("r/{"a".repeat(10)}")
+}

@@ -1,23 +1,12 @@
 # Notes
 
-## Open questions
-- **Which path do patterns see in a folder whose listed path is at the depth limit?** Rule 2 says the
-  listed one. But such a folder is read by a longer path from another starting folder, and patterns
-  see that one. If `r/link` leads to `x/y`, then `treewalk -L -d 1 -s r/link/a r x/y` lists `x/y/a`,
-  and `-s x/y/a` leaves it out even if a third starting folder leads to `x/y`. That's kept for now,
-  since a pattern sees only the paths that are found. Should rule 2 say "the path that it's read by"?
-- **Should a pattern that stops one starting folder stop another with the same depth to spare?** It
-  does now, since only the first of them goes on through a folder. If `z/z/z` also leads to `x/y`, then
-  `-L -d 2 -s x/y/c r z/z/z` lists `z/z/z/c/d`, but adding `x/y` as a start leaves it out, with exit 0.
-- **Should a file that takes over another's inode during the walk be listed?** The spec knows an
-  object by its device and inode, so for now only one of the two is, and the other is reported with
-  exit 1. Listing both would suit backups of a busy tree, but might list one file twice.
-
 ## Rules that must always hold
 1. No file or folder is listed twice, however many names it has.
 2. Nothing is left out silently: what's within the depth limit and isn't skipped is listed, or the
-   run says what it couldn't read and exits with 1. A name that's skipped under its folder's listed
-   path is skipped under that folder's other paths too.
+   run says what it couldn't read and exits with 1. A name that's skipped under the path that its
+   folder is read by is skipped under that folder's other paths too, and one that's skipped under any
+   other path may be. Whatever is left out because of a pattern lies at or below a path that the
+   pattern matches.
 3. Each one is listed by the shortest path found, and a tie goes to the path that sorts first bytewise.
 4. The output is the same however many readers there are, and whichever of them is fastest.
 5. No folder is read twice, so the walk ends whatever the links do.
@@ -25,6 +14,8 @@
 7. No path is listed twice, whatever the starting folders and options. Where a link and what it leads
    to would have the same path, that path stands for both. Where their paths differ, both are listed.
 8. Doubling any slash in a pattern or a starting folder changes nothing about what's listed.
+9. A file, folder or link that takes over an inode during the walk is never left out silently, where
+   the disk's change times tell the two apart.
 
 ## Other rules
 - Components are the names in the whole path as it's printed, including those of the starting folder,

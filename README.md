@@ -47,6 +47,14 @@ links to `releases/v2`, then `treewalk --follow site` reads that folder only as 
 - The pattern `site/releases/v2/cache` doesn't keep out `site/current/cache`.
 - The pattern `site/current/cache` leaves that folder out under both names.
 
+A name that's skipped under the path that its folder is read by is skipped under that folder's other
+paths, and one that's skipped under any other path may be. Whatever a pattern leaves out lies at or
+below a path that it matches. This shows under a depth limit, if `r/link` and `z/z/z` lead to `x/y`:
+- A folder that's listed at the limit may be read by a longer path, and patterns see that one. So
+  `treewalk -L -d 1 -s r/link/a r x/y` lists `x/y/a`.
+- Adding a starting folder can bring a pattern into play. `treewalk -L -d 2 -s x/y/c r z/z/z` lists
+  `z/z/z/c/d`, but with `x/y` as a third start, that's left out under every name, with exit 0.
+
 **The report** goes to standard error, sorted by path.
 
 | Line | Meaning |
@@ -61,7 +69,8 @@ the two is listed, and the other gets a `can't read`, saying which path it was t
 
 The exit code is 0 if the list is complete, whatever loops and broken links there are. It's 1 after a
 `can't read`, 2 for a wrong command line, and 3 if output was lost. If the list's reader goes away, as
-with `| head`, it's 141, and if the report's does, it's 3.
+with `| head`, it's 141, and if the report's does, it's 3. It's 102 if memory runs out, or if the
+limit on open files is too low to start the readers.
 
 The list is held in memory. On four cores, a million cached files took 1 to 3 s and 285 MB, or
 380 MB with a depth limit.

@@ -204,6 +204,19 @@ test "in a folder listed at the depth limit, patterns see the path that reads it
   )
 }
 
+test "under a depth limit, another start can bring a pattern into play" with scenarios {
+  with_tree(
+    ["r/file", "x/y/c/d", "z/z/file"],
+    [("r/link", "../x/y"), ("z/z/z", "../../x/y")],
+    () => {
+      near = "r\nr/file\nr/link\nr/link/c\n"
+      expect run_command("-L -d 2 -s x/y/c r z/z/z")
+        == CommandResult { stdout: "{near}z/z/z/c/d\n" }
+      expect run_command("-L -d 2 -s x/y/c r z/z/z x/y") == CommandResult { stdout: near }
+    },
+  )
+}
+
 test "a tie goes to the first of the paths that are found" with scenarios {
   with_tree(["r/lib/x"], [("r/lib-old", "lib")], () => {
     expect run_command("-L r r/lib-old") == CommandResult { stdout: "r\nr/lib\nr/lib/x\n" }

@@ -96,6 +96,7 @@ Patterns are only tested too. The tests:
   limits, patterns, link cycles, and names such as `lib` and `lib-old`. Without a pattern that has a
   slash, the plain walk is in turn compared with a search of every path.
 - Double each slash in those patterns and starting folders in turn, and expect the same output.
+- Check on those tangles that whatever a pattern leaves out lies at or below a path that it matches.
 - Check at every step of simulated schedules that no inode was read twice, on those tangles too.
 - Fail each call on the disk in turn, lose the output, and give different disks the same inodes.
 - Save, move or write files before a drawn call on the disk, and look for names that go missing.

@@ -318,3 +318,54 @@ test "reading each folder by one path loses no object, and misses no shorter pat
     expect listed == run.best_paths(limit) and entered == run.best_paths(limit - 1)
   }
 }
+
+// Returns what the pattern's matches lead to, among all the paths below this one.
+fn Run.matched_below(self, path: Text, trail: List<Text>) -> List<Text> {
+  var matched = List<Text>()
+  for (name, end) in @names_in(trail[trail.size - 1]) {
+    next = end.reached() else continue
+    if @skips("{path}/{name}") {
+      matched.push(next)
+    } else if not trail.has(next) {
+      matched.append(@matched_below("{path}/{name}", trail + [next]))
+    }
+  }
+
+  matched
+}
+
+// Returns what a listed path stands for. That may be both a link and, as a start, what it leads to.
+fn Run.objects_at(self, path: Str) -> List<Text> {
+  var objects =
+    @starts().filter_map(((start, end)) => if start == path { end.reached() } else { none })
+  if path.cut_last('/') is (parent, some(last)) {
+    for folder in @objects_at(parent) {
+      objects.append(
+        @names_in(folder).filter(name => name.0 == last).filter_map(name => name.1.reached())
+      )
+    }
+  }
+
+  objects
+}
+
+// This asks nothing of the plain walk, which skips names by the same rules as the program.
+test "whatever a pattern leaves out lies at or below a path that it matches" (
+  drawn: Run,
+  pattern: Pattern,
+) with scenarios {
+  run = Run { ..drawn, pattern }
+  var may_be_missing = Map<Text, Text>()
+  for (path, end) in run.starts() {
+    for object in run.matched_below(path, [end.reached() else continue]) {
+      run.try_paths(object, [object], 99, edit may_be_missing)
+    }
+  }
+
+  run.with_tangle(() => {
+    listed = run_command(run.arguments()).stdout.lines().flat_map(path => run.objects_at(path))
+    for object, _ in run.best_paths(run.limit else 99) {
+      expect listed.has(object) or may_be_missing.has(object)
+    }
+  })
+}

@@ -18,15 +18,18 @@ fn run_with_change(
   (result, changed is not none)
 }
 
-fn rename(from: Str, to: Str) {
+fn move(from: Str, to: Str) {
   scenarios.main_host().edit_disk(disk => {
     with Fs = edit disk {
       expect Fs.rename(:path(system.any_path(from)), :path(system.any_path(to))) is :done
     }
-
-    // Linux gives a renamed file a new change time, but the fake only does that for a write.
-    disk.write_file(to, "moved")
   })
+}
+
+// Linux gives a renamed file a new change time, but the fake only does that for a write.
+fn rename(from: Str, to: Str) {
+  move(from, to)
+  write(to)
 }
 
 fn write(path: Str) {
@@ -58,6 +61,123 @@ test "a file that gets another's inode during the walk is listed or reported" wi
       stderr: "can't read: r/b/second: it was taken for r/a/first, and one of them has changed\n",
     }
   })
+}
+
+type Kind = file | folder | link
+
+// A folder is made empty, and a link leads to nothing.
+fn make(path: Str, kind: Kind) {
+  scenarios.main_host().edit_disk(disk => {
+    with Fs, Disk, FileInfo, FileControl = edit disk {
+      Fs.time += 1  // By itself, the fake's clock only moves for a write.
+      match kind {
+        :file => Fs.write_file(path, "")
+        :folder => expect Fs.mkdir(:path(system.any_path(path)), :default) is :done
+        :link => file_details.make_symlink("gone", system.any_path(path))
+      }
+    }
+  })
+}
+
+fn make_folders(paths: [Str]) {
+  for path in paths { make(path, :folder) }
+}
+
+// Puts a new object of the same kind at this name. The next one that's made gets the old one's
+// inode, unless the walk has that open.
+fn free_inode(path: Str, kind: Kind) {
+  make("draft", kind)
+  move("draft", path)
+}
+
+// Returns each way that `treewalk r` ends, with the change before each call on the disk in turn.
+fn results_with_change(make_tree: fn(), change: concurrent fn()) -> List<CommandResult> {
+  var results = List<CommandResult>(), operation = 0, is_changed = true
+  while is_changed {
+    operation += 1
+    scenarios.run(main.main, autostart: false, () => {
+      make_tree()
+      (result, came_in_time) = run_with_change("r", operation, change)
+      results.push_unique(result)
+      is_changed = came_in_time
+    })
+  }
+
+  results
+}
+
+fn reported_in(result: CommandResult) -> List<Str> {
+  result.stderr.lines().filter_map(line => (try line.strip_prefix("can't read: ")).cut(':').0)
+}
+
+fn taken_for(path: Str, listed_as: Str) -> Text {
+  "can't read: {path}: it was taken for {listed_as}, and one of them has changed\n"
+}
+
+test "a folder that takes over the inode of one that was read is reported" with scenarios {
+  results = results_with_change(
+    () => make_folders(["r", "r/a", "r/a/old", "r/b", "r/b/c", "r/b/c/d"]),
+    () => {
+      free_inode("r/a/old", :folder)
+      make("r/b/c/d/new", :folder)
+      write("r/b/c/d/new/file")
+    },
+  )
+
+  rest = "r\nr/a\nr/a/old\nr/b\nr/b/c\nr/b/c/d\n"
+  expect results.has(CommandResult {
+    exit_code: 1,
+    stdout: rest,
+    stderr: taken_for("r/b/c/d/new", "r/a/old"),
+  })
+}
+
+test "a link to nothing that takes over an inode is reported" with scenarios {
+  results = results_with_change(
+    () => {
+      make_folders(["r", "r/a", "r/b", "r/b/c"])
+      make("r/a/lock", :file)
+    },
+    () => {
+      free_inode("r/a/lock", :file)
+      make("r/b/c/lock", :link)
+    },
+  )
+
+  rest = "r\nr/a\nr/a/lock\nr/b\nr/b/c\n"
+  expect results == [
+    CommandResult { stdout: "{rest}r/b/c/lock\n" },
+    CommandResult { exit_code: 1, stdout: rest, stderr: taken_for("r/b/c/lock", "r/a/lock") },
+    CommandResult { stdout: rest },  // The link was made after its folder had been read.
+  ]
+}
+
+test "whatever takes over whatever's inode, both names are listed or reported" with scenarios {
+  (from, to) = each(("r/a/x", "r/b/c/y"), ("r/a/x", "r/b/y"), ("r/b/y", "r/a/x"))
+  (old_kind, new_kind) = (each(Kind.all), each(Kind.all))
+  results = results_with_change(
+    () => {
+      make_folders(["r", "r/a", "r/b", "r/b/c"])
+      make(from, old_kind)
+      make(to, new_kind)
+      if new_kind is :folder { write("{to}/file") }
+    },
+    () => {
+      move(to, "aside")
+      free_inode(from, old_kind)
+      make(to, new_kind)
+      if new_kind is :folder { write("{to}/file") }
+    },
+  )
+
+  // Both names are there throughout, so no moment is too late for them.
+  for result in results {
+    listed = result.stdout.lines()
+    reported = reported_in(result)
+    expect result.exit_code == if reported.is_empty() { 0 } else { 1 }
+    expect [from, to].all(path => listed.has(path) or reported.has(path))
+    if new_kind is :folder { expect listed.has("{to}/file") or reported.has(to) }
+  }
 }
 
 table File | path: Str {
@@ -155,8 +275,7 @@ test "whenever the tree changes, what's there throughout is listed or reported" 
     (result, _) = run_with_change(run.arguments(), run.operation, () => run.change.make())
     after = run.inodes()
 
-    reported =
-      result.stderr.lines().filter_map(line => (try line.strip_prefix("can't read: ")).cut(':').0)
+    reported = reported_in(result)
     expect result.exit_code == if reported.is_empty() { 0 } else { 1 }
 
     // A name may go under another that led to the same object, before or after the change.

@@ -100,4 +100,6 @@ Patterns are only tested too. The tests:
 - Check at every step of simulated schedules that no inode was read twice, on those tangles too.
 - Fail each call on the disk in turn, lose the output, and give different disks the same inodes.
 - Save, move or write files before a drawn call on the disk, and look for names that go missing.
+- Pass an inode between files, folders and links before each call on the disk, and fail the second
+  look at a name whose inode was passed on.
 - Run the built program on real trees, with 1 to 255 readers.

@@ -180,6 +180,42 @@ test "whatever takes over whatever's inode, both names are listed or reported" w
   }
 }
 
+// Passes an inode on before one call on the disk, and counts the calls that fail from there.
+fn run_with_inode_passed(operation: Int, failing_calls: List<Int>) -> CommandResult {
+  files = ["r/a/first", "r/b/c/second"].map(path => (path, "".bytes))
+  var result = CommandResult {}
+  scenarios.run(main.main, autostart: false, files: files, () => {
+    result = run_with_change("r", operation, () => {
+      pass_inode("r/a/first", "r/b/c/second")
+      scenarios.main_host().edit_disk(disk => { disk.failing_calls = failing_calls })
+    }).0
+  })
+
+  result
+}
+
+test "if the second look at a name fails, it's reported with the disk's reason" with scenarios {
+  no_failure = CommandResult {
+    exit_code: 1,
+    stdout: "r\nr/a\nr/a/first\nr/b\nr/b/c\n",
+    stderr: taken_for("r/b/c/second", "r/a/first"),
+  }
+
+  operations = List.filled_by(30, at => at + 1)
+  between_the_names = operations.first_where(at => run_with_inode_passed(at, []) == no_failure)
+    else panic("no inode was passed in time")
+  results = List.filled_by(30, call => run_with_inode_passed(between_the_names, [call]))
+  expect results.last() == no_failure  // So every call has had its turn.
+
+  // The run's last two calls are the second looks at the two names.
+  failure = CommandResult {
+    ..no_failure,
+    stderr: "can't read: r/b/c/second: {system.FsError.other}\n",
+  }
+
+  expect results.filter(result => result != no_failure).last_items(2) == [failure, failure]
+}
+
 table File | path: Str {
   top      | "r/top"
   a_x      | "r/a/x"

@@ -160,6 +160,9 @@ fn usable_real_path(link: Path, folder: Metadata) -> List<u8>? {
 
 // Returns none if the route leads to what's listed for it after all, or has been removed.
 pub fn Reader.look_again(self, doubt: Doubt) -> Problem? {
+  // A failure on the disk is never taken to mean either of those.
+  claim every file_details.metadata(_, _) failed e { result == some(:unreadable(e.reason)) }
+
   {
     id = try @id_now(doubt.route)
     if @id_now(doubt.listed_as) == id { return none }

@@ -152,9 +152,11 @@ test "a link to nothing that takes over an inode is reported" with scenarios {
   ]
 }
 
-test "whatever takes over whatever's inode, both names are listed or reported" with scenarios {
+test "whatever takes over whatever's inode, no name that stays is left out silently"
+    with scenarios {
   (from, to) = each(("r/a/x", "r/b/c/y"), ("r/a/x", "r/b/y"), ("r/b/y", "r/a/x"))
   (old_kind, new_kind) = (each(Kind.all), each(Kind.all))
+  is_from_removed = each(false, true)
   results = results_with_change(
     () => {
       make_folders(["r", "r/a", "r/b", "r/b/c"])
@@ -165,17 +167,19 @@ test "whatever takes over whatever's inode, both names are listed or reported" w
     () => {
       move(to, "aside")
       free_inode(from, old_kind)
+      if is_from_removed { move(from, "removed") }
       make(to, new_kind)
       if new_kind is :folder { write("{to}/file") }
     },
   )
 
-  // Both names are there throughout, so no moment is too late for them.
+  // These names are there throughout, so no moment is too late for them.
+  names: List<Str> = if is_from_removed { [to] } else { [from, to] }
   for result in results {
     listed = result.stdout.lines()
     reported = reported_in(result)
     expect result.exit_code == if reported.is_empty() { 0 } else { 1 }
-    expect [from, to].all(path => listed.has(path) or reported.has(path))
+    expect names.all(path => listed.has(path) or reported.has(path))
     if new_kind is :folder { expect listed.has("{to}/file") or reported.has(to) }
   }
 }

@@ -1,5 +1,11 @@
 # Notes
 
+## Open questions
+- Should the plain list look again at every name of an inode that changed hands? It misses a name
+  that had already lost to a better one when the change was noticed. If that name now holds a new
+  file, the list leaves it out with no report. `-m` has to give it a line, so there it's `unreadable`,
+  with a `can't read` and exit 1. The list was left as it is, since nothing may change without `-m`.
+
 ## Rules that must always hold
 1. No file or folder is listed twice, however many names it has.
 2. Nothing is left out silently: what's within the depth limit and isn't skipped is listed, or the
@@ -16,6 +22,14 @@
 8. Doubling any slash in a pattern or a starting folder changes nothing about what's listed.
 9. A file, folder or link that takes over an inode during the walk is never left out silently, where
    the disk's change times tell the two apart.
+10. In a manifest, every starting folder, and every unskipped name in a folder that was read, has
+    exactly one line, unless it was removed during the walk. No path has two, whatever bytes it holds.
+11. A `same` line names a listed path whose own line is for the same object, and is never itself
+    `same`. A name that was taken for another, when an inode changed hands, is never `same`.
+12. The manifest has every path of the list, none of them as `same`, and is the same however the
+    readers are scheduled.
+13. `-m` changes the report and the exit code only by a `can't read` for an `unreadable` line. Without
+    `-m`, the manifest costs no call on the disk and no memory.
 
 ## Other rules
 - Components are the names in the whole path as it's printed, including those of the starting folder,
@@ -40,3 +54,11 @@
   that can't be reached from `/`. A cycle that takes more than 100 links to close is reported so too.
 - Each reader keeps a few files open. If the limit on open files is too low for `--readers`, as 256 is
   for 255, the run stops with exit code 102, or reports the folders that it couldn't open.
+- If a link is both a starting folder and a name in a folder that was read, and its path is listed for
+  neither the link nor what it leads to, its line in the manifest is for the link.
+- A name is `same` only if the listed path's line describes it. Otherwise it gets a line of its own
+  kind, as when a link's text could be read by this name and not by the listed one, or a starting
+  folder was replaced and its path is listed for two objects. That path gets the first row that fits,
+  and then the object that was seen later.
+- A link that's removed just before its text is read is `unreadable`. So is a followed link that's
+  still there when its target has gone and the target's inode has changed hands.

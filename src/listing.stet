@@ -9,9 +9,16 @@ pub data Job { id: ObjectId, route: Route, location: List<u8> }
 
 // What a name leads to. Anything but a folder counts as a file, even a link that isn't followed.
 pub type Target =
-  | file(id: ObjectId, changed: FileTime)
+  | file(id: ObjectId, changed: FileTime, kind: Frozen<FileKind>?)
   | folder(id: ObjectId, changed: FileTime, real_path: List<u8>?)  // only a link has a real path
   | problem(Problem)
+
+// Only the manifest needs this. It's kept behind a pointer, so that it makes no entry larger.
+pub type FileKind =
+  | regular(size: Int)
+  | special  // a pipe, a socket or a device
+  | link(text: List<u8>)
+  | unreadable_link(FsError)  // still has a path in the list, unlike a `Problem`
 
 pub type Problem =
   | folder_loop(listed_as: List<u8>)  // leads to a listed folder, and from there back to itself

@@ -4,7 +4,7 @@ import io
 import system
 import unix { FileInfo, Metadata }
 import ./doubts { Doubt }
-import ./listing { Entry, Job, Listing, Problem, Target }
+import ./listing { Entry, FileKind, Job, Listing, Problem, Target }
 import ./route { Route, join }
 import ./skip { Skip }
 import ./visited { ObjectId }
@@ -13,15 +13,19 @@ const too_many_links = 40     // ELOOP
 const max_links_traced = 100  // Each link of a ring is traced, so this keeps the work linear.
 const max_piece_bytes = 4000  // The system takes about 4,096 bytes of a path in one call.
 
-pub data Reader { follows_links: Bool, skip: Skip = Skip.new_empty() }
+pub data Reader {
+  follows_links: Bool,
+  skip: Skip = Skip.new_empty(),
+  tells_kinds: Bool = false,  // gives each file its `FileKind`
+}
 
 // Returns what a starting folder leads to. The user named it, so a link there is always followed.
-pub fn look_up_start(path: [u8]) -> Target {
+pub fn look_up_start(path: [u8], tells_kind: Bool = false) -> Target {
   stat = file_details.metadata(path_of(path), follow: true) catch e {
     return :problem(:unreadable(e.reason))
   }
 
-  target_of(stat else return :problem(:unreadable(:missing)))
+  target_of(stat else return :problem(:unreadable(:missing)), tells_kind)
 }
 
 pub fn Reader.read(self, job: Job) -> Listing {
@@ -82,9 +86,11 @@ fn Reader.entry(self, job: Job, folder: io.Folder, name: Str) -> Entry? {
   target: Target = {
     stat = try file_details.metadata_in(folder, name)
     if stat.kind is :link and @follows_links {
-      follow(job.location, raw_name)
+      follow(job.location, raw_name, @tells_kinds)
+    } else if stat.kind is :link and @tells_kinds {
+      :file(id_of(stat), stat.changed, Frozen.of(read_link(folder, name)))
     } else {
-      target_of(stat)
+      target_of(stat, @tells_kinds)
     }
   } catch e {
     :problem(:unreadable(e.reason))
@@ -93,7 +99,11 @@ fn Reader.entry(self, job: Job, folder: io.Folder, name: Str) -> Entry? {
   Entry { name: raw_name, target }
 }
 
-fn follow(location: [u8], name: [u8]) -> Target {
+fn read_link(folder: io.Folder, name: Str) -> FileKind {
+  :link(file_details.link_target_in(folder, name) catch e { return :unreadable_link(e.reason) })
+}
+
+fn follow(location: [u8], name: [u8], tells_kind: Bool) -> Target {
   link = path_of(join(location, name))
   FileInfo.forget_causes()
   stat = file_details.metadata(link, follow: true) catch e {
@@ -110,7 +120,7 @@ fn follow(location: [u8], name: [u8]) -> Target {
   if found.kind is :folder {
     :folder(id_of(found), found.changed, usable_real_path(link, found))
   } else {
-    target_of(found)
+    target_of(found, tells_kind)
   }
 }
 
@@ -180,9 +190,11 @@ fn id_at(path: [u8], follow: Bool) -> ObjectId? {
   id_of(try file_details.metadata(path_of(path), follow))
 }
 
-fn target_of(stat: Metadata) -> Target {
+fn target_of(stat: Metadata, tells_kind: Bool) -> Target {
   id = id_of(stat)
-  if stat.kind is :folder { :folder(id, stat.changed, none) } else { :file(id, stat.changed) }
+  if stat.kind is :folder { return :folder(id, stat.changed, none) }
+  kind: FileKind = if stat.kind is :file { :regular(stat.size) } else { :special }
+  :file(id, stat.changed, if tells_kind { Frozen.of(kind) } else { none })
 }
 
 fn id_of(stat: Metadata) -> ObjectId { ObjectId { device: stat.device, inode: stat.inode } }

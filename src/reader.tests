@@ -33,10 +33,38 @@ test "a followed link leads to its target's id, and any other is an object itsel
   file_details.make_symlink("file", "r/link")
   file = look_up_start("r/file")
   expect targets("r", true) == [file, file, folder_at(".", "/here".bytes)]
-  expect targets("r", false) is [first, :file(link, _), :file(_, _)]
+  expect targets("r", false) is [first, :file(link, _, _), :file(_, _, _)]
     and first == file
-    and file is :file(id, _)
+    and file is :file(id, _, _)
     and id != link
+}
+
+fn kinds(reader: Reader) -> List<FileKind?> {
+  reader.read(job_for("r")).entries.map(entry => {
+    :file(_, _, kind) = entry.target else panic("not a file")
+    kind?.value
+  })
+}
+
+test "a file has its size, and a followed link has its target's kind" {
+  Fs.files["r/a"] = "abc".bytes
+  file_details.make_pipe("r/b", 0o600)
+  file_details.make_symlink("a", "r/c")
+  file_details.make_symlink("/dev/null", "r/d")
+  expect kinds(Reader { follows_links: true, tells_kinds: true })
+    == [:regular(3), :special, :regular(3), :special]
+}
+
+test "a link's text is read only if it's asked for, and a failure keeps the link" {
+  io.make_folders("r")
+  file_details.make_symlink("../gone", "r/a")
+  expect kinds(Reader { follows_links: false }) == [none]
+  expect FileInfo.read_link_in never called
+
+  reader = Reader { follows_links: false, tells_kinds: true }
+  expect kinds(reader) == [:link("../gone".bytes)]
+  FileInfo.read_link_in.answer_next(:failed(:denied))
+  expect kinds(reader) == [:unreadable_link(:denied)]
 }
 
 test "a link that leads nowhere is broken, or part of a cycle" {

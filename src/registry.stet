@@ -34,7 +34,7 @@ pub type Outcome {
 // Returns true if what a route leads to was considered for the list, or else is in the report.
 pub spec fn Outcome.has_noted(self, route: Route, target: Target) -> Bool {
   match target {
-    :file(id, _) | :folder(id, _, _) => @visited.offers.has((id, route))
+    :file(id, _, _) | :folder(id, _, _) => @visited.offers.has((id, route))
     :problem(problem) => @findings.has(Finding { path: route.path, problem })
   }
 }
@@ -106,7 +106,7 @@ pub type Registry {
 // Returns true if what a route leads to is on its way to the list, or else to the report.
 pub spec fn Registry.has_noted(self, route: Route, target: Target) -> Bool {
   match target {
-    :file(id, _) => @visited.offers.has((id, route))
+    :file(id, _, _) => @visited.offers.has((id, route))
     :folder(id, _, _) => @visited.offers.has((id, route)) and @folders_found.has((id, route.depth))
     :problem(problem) => @findings.has(Finding { path: route.path, problem })
   }
@@ -128,12 +128,12 @@ pub fn Registry.start_at(edit self, route: Route, target: Target) {
 fn Registry.arrive(edit self, take route: Route, location: [u8], target: Target) {
   claim @has_noted(old route, target)
 
-  if target is :file(id, changed) | :folder(id, changed, _) {
+  if target is :file(id, changed, _) | :folder(id, changed, _) {
     @doubts.note(id, changed, route, @visited)
   }
 
   match target {
-    :file(id, _) => @visited.offer(id, route)
+    :file(id, _, _) => @visited.offer(id, route)
     :folder(id, _, real_path) => {
       @visited.offer(id, route)
       @folders_found = proof_only(@folders_found + [(id, route.depth)])

@@ -9,7 +9,7 @@ type Tree = List<(Int, Text, Int)>
 fn target_of(inode: Int) -> Target {
   id = ObjectId { device: 1, inode }
   changed = FileTime.from_seconds(0)
-  if inode >= 100 { :file(id, changed) } else { :folder(id, changed, none) }
+  if inode >= 100 { :file(id, changed, none) } else { :folder(id, changed, none) }
 }
 
 fn list(tree: Tree, job: Job) -> Listing {

@@ -6,7 +6,9 @@
 import ./doubts { Doubt, Doubts }
 import ./listing { Entry, Job, Listing, Problem, Target }
 import ./loops { Edge }
+import ./manifest { Manifest }
 import ./route { Route, join }
+import ./sightings { Sightings }
 import ./skip { Skip }
 import ./visited { ObjectId, Visited, is_within }
 
@@ -17,6 +19,7 @@ pub type Outcome {
   pub readonly paths: List<List<u8>>,
   pub readonly findings: List<Finding>,
   pub readonly doubts: List<Doubt>,          // for the caller to look at again
+  pub readonly manifest: Manifest?,          // if the registry was asked for one
   pub readonly visited: ProofOnly<Visited>,  // as it was at the end
 }
   // The list has each object's best path and no others, in order.
@@ -68,6 +71,7 @@ pub type Registry {
   edges: List<Edge> = [],
   doubts: Doubts = Doubts.new(),
   kept: Map<ObjectId, Kept> = Map(),  // only under a depth limit, for `revisit`
+  sightings: Sightings?,  // only for a manifest
   pub readonly given: ProofOnly<List<ObjectId>> = proof_only([]),  // the folders of all jobs so far
   pub readonly folders_found: ProofOnly<List<(ObjectId, Size)>> = proof_only([]),  // with depths
 }
@@ -112,16 +116,22 @@ pub spec fn Registry.has_noted(self, route: Route, target: Target) -> Bool {
   }
 }
 
-pub fn Registry.new(max_depth: Size?, take skip: Skip = Skip.new_empty()) -> Registry {
+pub fn Registry.new(
+  max_depth: Size?,
+  take skip: Skip = Skip.new_empty(),
+  makes_manifest: Bool = false,
+) -> Registry {
   claim result.visited.max_depth == max_depth and result.given.is_empty()
 
-  Registry { visited: Visited.new(max_depth), skip }
+  sightings = if makes_manifest { some(Sightings.new()) } else { none }
+  Registry { visited: Visited.new(max_depth), skip, sightings }
 }
 
 // Call this for every starting folder before asking for a job.
 pub fn Registry.start_at(edit self, route: Route, target: Target) {
   claim @has_noted(route, target)
 
+  if edit @sightings is some(seen) { seen.note_start(route, target) }
   @arrive(route, route.path, target)
 }
 
@@ -130,6 +140,7 @@ fn Registry.arrive(edit self, take route: Route, location: [u8], target: Target)
 
   if target is :file(id, changed, _) | :folder(id, changed, _) {
     @doubts.note(id, changed, route, @visited)
+    if edit @sightings is some(seen) { seen.note_offer(id, route, target, @visited) }
   }
 
   match target {
@@ -218,6 +229,7 @@ pub fn Registry.record(edit self, listing: Listing) {
   claim if listing.problem is some(problem) { @has_noted(listing.job.route, :problem(problem)) }
 
   @jobs_out -= 1
+  if edit @sightings is some(seen) { seen.note_listing(listing) }
   route = listing.job.route
   if listing.problem is some(problem) { @findings.push(Finding { path: route.path, problem }) }
   for entry in listing.entries {
@@ -264,6 +276,7 @@ pub fn Registry.outcome(self) -> Outcome {
     paths: @visited.paths(),
     findings: in_order(@findings + @loop_findings()),
     doubts: @doubts.list(@visited),
+    manifest: @sightings.map(seen => Manifest.new(seen, @visited)),
     visited: proof_only(@visited),
   }
 }

@@ -1,15 +1,17 @@
 import system { FileTime }
-import ./listing { Entry }
+import ./listing { Entry, FileKind }
+import ./manifest { Row }
 import ./visited { ObjectId }
 
 // Each row is a folder's inode, a name in it, and the inode that the name leads to. Inodes from 100
-// up are files, and folder 99 can't be read.
+// up are files of that size, and folder 99 can't be read.
 type Tree = List<(Int, Text, Int)>
 
 fn target_of(inode: Int) -> Target {
   id = ObjectId { device: 1, inode }
   changed = FileTime.from_seconds(0)
-  if inode >= 100 { :file(id, changed, none) } else { :folder(id, changed, none) }
+  kind = Frozen.of(FileKind.regular(inode))
+  if inode >= 100 { :file(id, changed, kind) } else { :folder(id, changed, none) }
 }
 
 fn list(tree: Tree, job: Job) -> Listing {
@@ -21,7 +23,7 @@ fn list(tree: Tree, job: Job) -> Listing {
 // Takes all the jobs that there are, and finishes them in both orders.
 fn walk(tree: Tree, starts: [(Str, Int)], max_depth: Size? = none) -> Outcome {
   outcomes = [false, true].map(is_reversed => {
-    var registry = Registry.new(max_depth), read = Set<Int>()
+    var registry = Registry.new(max_depth, makes_manifest: true), read = Set<Int>()
     for (path, inode) in starts { registry.start_at(Route.start(path), target_of(inode)) }
     while not registry.is_finished() {
       var jobs = List<Job>()
@@ -37,7 +39,12 @@ fn walk(tree: Tree, starts: [(Str, Int)], max_depth: Size? = none) -> Outcome {
   })
 
   expect outcomes[0].paths == outcomes[1].paths and outcomes[0].findings == outcomes[1].findings
+  expect outcomes[0].rows() == outcomes[1].rows()
   outcomes[0]
+}
+
+fn Outcome.rows(self) -> List<(Text, Row)> {
+  (@manifest else panic("no manifest")).lines().map(line => (line.path.utf8_lossy(), line.row))
 }
 
 fn Outcome.text(self) -> Text { @paths.map(path => path.utf8_lossy()).join(" ") }
@@ -124,3 +131,51 @@ test "a round waits for the slowest reader of the one before" {
   registry.record(list(tree, slow))
   expect registry.next_job()?.route.path == "a/x".bytes
 }
+
+test "a manifest has every name, and only the listed one says what it is" {
+  tree: Tree = [(1, "a", 2), (2, "x", 100), (2, "up", 1), (1, "y", 100), (1, "z", 99)]
+  expect walk(tree, [("r", 1), ("./r", 1), ("r/a", 2)]).rows() == [
+    ("./r", :same("r".bytes)),
+    ("r", :folder(:read)),
+    ("r/a", :folder(:read)),
+    ("r/a/up", :same("r".bytes)),
+    ("r/a/x", :same("r/y".bytes)),
+    ("r/y", :file(100)),
+    ("r/z", :folder(:failed)),
+  ]
+}
+
+test "a folder that's listed at the limit has the result of reading it by another path" {
+  tree: Tree = [(1, "a", 2), (1, "b", 99), (1, "c", 3), (2, "f", 100)]
+  expect walk(tree, [("r", 1), ("x/a", 2), ("x/b", 99)], 1).rows() == [
+    ("r", :folder(:read)),
+    ("r/a", :folder(:read)),
+    ("r/b", :folder(:failed)),
+    ("r/c", :folder(:limit)),
+    ("x/a", :same("r/a".bytes)),
+    ("x/a/f", :file(100)),
+    ("x/b", :same("r/b".bytes)),
+  ]
+}
+
+test "a path that's found by going through a folder again has a line only if it's listed" {
+  tree: Tree = [(1, "link", 2), (2, "a", 3), (3, "f", 100)]
+  expect walk(tree, [("r", 1), ("x/y", 2)], 2).rows() == [
+    ("r", :folder(:read)),
+    ("r/link", :folder(:read)),
+    ("r/link/a", :folder(:read)),
+    ("x/y", :same("r/link".bytes)),
+    ("x/y/a/f", :file(100)),
+  ]
+}
+
+test "if a start is replaced, the old file's other name isn't the same as the new one" {
+  expect walk([(1, "a", 101), (1, "b", 100), (1, "c", 101)], [("r", 1), ("r/a", 100)]).rows() == [
+    ("r", :folder(:read)),
+    ("r/a", :file(101)),
+    ("r/b", :file(100)),
+    ("r/c", :same("r/a".bytes)),
+  ]
+}
+
+expect Registry.new(none).outcome().manifest is none

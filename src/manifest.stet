@@ -1,0 +1,100 @@
+// Decides what the manifest says of each path.
+import ./listing { Problem, Target }
+import ./sightings { Reading, Sightings }
+import ./visited { ObjectId, Visited }
+
+pub type Row =
+  | folder(Reading)
+  | file(size: Int)
+  | special
+  | link(text: List<u8>)
+  | same(listed_as: List<u8>)
+  | broken(text: List<u8>)
+  | cycle(text: List<u8>)
+  | unreadable(Problem)
+
+pub data Line { path: List<u8>, row: Row }
+
+// A path can be seen more than once, as when it's both a starting folder and a name in another. It
+// gets the row with the lowest rank, so what a link leads to comes before the link.
+table rank(row: Row) -> Int {
+  :folder(_)     => 0
+  :file(_)       => 1
+  :special       => 2
+  :link(_)       => 3
+  :same(_)       => 4
+  :broken(_)     => 5
+  :cycle(_)      => 6
+  :unreadable(_) => 7
+}
+
+// A listed path's row, and which of the objects that are listed by that path it describes.
+data Listed { id: ObjectId, row: Row }
+
+pub type Manifest {
+  listed: Map<List<u8>, Listed>,
+  others: Map<List<u8>, Row>,  // the paths that aren't in the list
+}
+
+pub fn Manifest.new(seen: Sightings, visited: Visited) -> Manifest {
+  listed = listed_rows(seen, visited)
+  var others = Map<List<u8>, Row>()
+  for (route, target) in seen.names {
+    if listed.has(route.path) { continue }
+    var row = own_row(target, seen)
+    if target is :file(id, _, _) | :folder(id, _, _) {
+      listed_as = visited.best[id].path
+      if describes(listed[listed_as], id, row) { row = :same(listed_as) }
+    }
+
+    if others.get(route.path) is some(kept) and rank(kept) < rank(row) { continue }
+    others[route.path] = row
+  }
+
+  Manifest { listed, others }
+}
+
+fn listed_rows(seen: Sightings, visited: Visited) -> Map<List<u8>, Listed> {
+  var listed = Map<List<u8>, Listed>()
+  for id, route in visited.best {
+    row = own_row(seen.listed[id], seen)
+    if listed.get(route.path) is some(kept) and rank(kept.row) < rank(row) { continue }
+    listed[route.path] = Listed { id, row }
+  }
+
+  listed
+}
+
+// Returns the row that a name would have if it were the only one for what it leads to.
+fn own_row(target: Target, seen: Sightings) -> Row {
+  match target {
+    :folder(id, _, _) => :folder(seen.reading(id))
+    :file(_, _, kind) => match (kind else panic("a manifest's readers tell kinds")).value {
+      :regular(size) => :file(size)
+      :special => :special
+      :link(text) => :link(text)
+      :unreadable_link(reason) => :unreadable(:unreadable(reason))
+    }
+    :problem(:broken_link(text)) => :broken(text)
+    :problem(:link_cycle(text)) => :cycle(text)
+    :problem(problem) => :unreadable(problem)
+  }
+}
+
+// Returns true if a name with this object and row can be restored from the listed path's line.
+fn describes(listed: Listed, id: ObjectId, row: Row) -> Bool {
+  listed.id == id and match row {
+    :file(_) => listed.row is :file(_)  // It may have been written between its names.
+    :unreadable(_) => false
+    else => listed.row == row
+  }
+}
+
+// Returns the lines, sorted bytewise by path.
+pub fn Manifest.lines(self) -> List<Line> {
+  (@listed.keys() + @others.keys()).sorted().map(path => Line { path, row: @row(path) })
+}
+
+fn Manifest.row(self, path: List<u8>) -> Row {
+  if @listed.get(path) is some(listed) { listed.row } else { @others[path] }
+}

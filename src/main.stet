@@ -1,6 +1,7 @@
 // treewalk [OPTIONS] FOLDER...
 //
-// Prints the paths on standard output, and the report of what it found wrong on standard error.
+// Prints the paths or the manifest on standard output, and the report of what it found wrong on
+// standard error.
 import cli
 import cores
 import io
@@ -8,6 +9,7 @@ import system
 import unix { Stderr }
 import server/mailbox
 import ./listing { Job, Listing }
+import ./manifest { Line }
 import ./output
 import ./reader { Reader }
 import ./registry { Finding, Outcome, Registry }
@@ -22,7 +24,8 @@ data Options {
   max_depth: Depth?,      // list nothing more than N levels below a starting folder
   skip: List<Text>,       // leave out a name that matches, or a whole path if PATTERN has a slash
   readers: ReaderCount?,  // read N folders at once (default: one for each core)
-  null: Bool,             // end each path with a NUL byte, and quote none
+  null: Bool,             // end each path or field with a NUL byte, and quote none
+  manifest: Bool,         // print every name with its kind and a detail, in place of the list
 }
 
 type Folders = List<cli.File> where it.size > 0
@@ -34,7 +37,8 @@ Options is cli.Cli {
   max_depth as "-d --max-depth N",
   skip as "-s --skip PATTERN",
   readers as "-j --readers N",
-  null as "-0 --null"
+  null as "-0 --null",
+  manifest as "-m --manifest"
 }
 
 // A folder is only read for the job that its reader was last given, and only once for that job.
@@ -80,17 +84,17 @@ fn walk_folders(options: Options, skip: Skip) -> Outcome {
     }
   }
 
-  var registry = Registry.new(options.max_depth, skip)
+  var registry = Registry.new(options.max_depth, skip, options.manifest)
   for folder in options.folders {
     invariant every Registry.start_at(_, started, target) returned _ {
       registry.has_noted(started, target)
     }
 
     route = Route.start(system.raw_name_bytes(folder.text()))
-    registry.start_at(route, reader.look_up_start(route.path))
+    registry.start_at(route, reader.look_up_start(route.path, options.manifest))
   }
 
-  disk = Reader { follows_links: options.follow, skip }
+  disk = Reader { follows_links: options.follow, skip, tells_kinds: options.manifest }
   var outcome = walk.run(
     registry,
     options.readers else min(cores.count(), walk.max_readers),
@@ -123,6 +127,14 @@ fn print_paths(paths: [List<u8>], ends_with_nul: Bool) {
   })
 }
 
+fn print_manifest(lines: [Line], ends_with_nul: Bool) {
+  claim if succeeds {
+    io.printed() == lines.flat_map(line => output.manifest_line(line, ends_with_nul))
+  }
+
+  io.with_stdout(add => for line in lines { add(output.manifest_line(line, ends_with_nul)) })
+}
+
 // Returns false if a line couldn't be written.
 fn print_report(findings: [Finding]) -> Bool {
   claim result == not Stderr.write returned :failed(_)
@@ -138,7 +150,9 @@ fn print_report(findings: [Finding]) -> Bool {
   true
 }
 
-spec fn was_output_lost() -> Bool { print_paths failed _ or print_report returned false }
+spec fn was_output_lost() -> Bool {
+  print_paths failed _ or print_manifest failed _ or print_report returned false
+}
 
 spec fn has_gap(outcome: Outcome) -> Bool {
   any finding in outcome.findings {
@@ -147,17 +161,26 @@ spec fn has_gap(outcome: Outcome) -> Bool {
 }
 
 fn main() -> u8 {
-  // The list and the report are the walk's, and each is printed once.
+  // The list or the manifest, and the report, are the walk's, and each is printed once.
   claim before print_paths(paths, _) {
-    last walk_folders returned outcome and paths == outcome.paths
+    last walk_folders returned outcome and outcome.manifest is none and paths == outcome.paths
+  }
+
+  claim before print_manifest(lines, _) {
+    last walk_folders returned outcome and outcome.manifest is some(made) and lines == made.lines()
   }
 
   claim before print_report(findings) {
     last walk_folders returned outcome and findings == outcome.findings
   }
 
-  claim if succeeds and walk_folders returned _ { print_paths.calls.size == 1 }
-  claim if succeeds and print_paths returned _ { print_report.calls.size == 1 }
+  claim if succeeds and walk_folders returned _ {
+    print_paths.calls.size + print_manifest.calls.size == 1
+  }
+
+  claim if succeeds and (print_paths returned _ or print_manifest returned _) {
+    print_report.calls.size == 1
+  }
 
   // After a walk, 3 means that output was lost, and 1 that something couldn't be read.
   claim every walk_folders(_, _) returned outcome {
@@ -172,7 +195,12 @@ fn main() -> u8 {
   }
 
   outcome = walk_folders(options, skip)
-  print_paths(outcome.paths, options.null) catch e {
+  {
+    match outcome.manifest {
+      some(made) => print_manifest(made.lines(), options.null)
+      none => print_paths(outcome.paths, options.null)
+    }
+  } catch e {
     return io.report(exit_output_lost, "treewalk: the list is incomplete: {e}")
   }
 

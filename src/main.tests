@@ -277,7 +277,7 @@ test "a wrong command line exits with 2" with scenarios {
 
 test "a reader that goes away ends the tool with 141" with scenarios {
   with_tree(["r/file"], () => {
-    process = start_command("r")
+    process = start_command(each("r", "-m r"))
     process.close_output()
     expect process.wait_for_exit(1m) == 141
   })
@@ -293,7 +293,7 @@ fn main_losing_the_report() -> u8 {
 
 test "a list that can't be written exits with 3, even if it had a gap" with scenarios {
   scenarios.run(main_losing_the_list, autostart: false, files: [("r/file", "".bytes)], () => {
-    for arguments in ["r", "-0 r", "r gone"] {
+    for arguments in ["r", "-0 r", "r gone", "-m r", "-m -0 r", "-m r gone"] {
       result = run_command(arguments)
       expect result.exit_code == 3
       expect result.stderr.starts_with("treewalk: the list is incomplete: ")
@@ -305,6 +305,8 @@ test "a report that can't be written exits with 3, unless it's empty" with scena
   scenarios.run(main_losing_the_report, autostart: false, files: [("r/file", "".bytes)], () => {
     expect run_command("r gone") == CommandResult { exit_code: 3, stdout: "r\nr/file\n" }
     expect run_command("r") == CommandResult { stdout: "r\nr/file\n" }
+    expect run_command("-m r/file gone")
+      == CommandResult { exit_code: 3, stdout: "unreadable\tgone\t-\nfile\tr/file\t0\n" }
   })
 }
 

@@ -1,4 +1,5 @@
-// How paths and findings are written.
+// How paths, the manifest's lines and findings are written.
+import ./manifest { Line, Row }
 import ./registry { Finding }
 
 // Returns a path for a line of its own. If a name could break the line or steer a terminal, the
@@ -69,6 +70,26 @@ proof fn reads_back(path: [u8]) {
   if path.first() is some(first) {
     reads_back(path[1..])
     prove path == [first] + path[1..]
+  }
+}
+
+// Returns a line of the manifest, with its ending.
+pub fn manifest_line(line: Line, ends_with_nul: Bool) -> List<u8> {
+  (kind, detail) = kind_and_detail(line.row)
+  if ends_with_nul { return concat([kind, "\0", line.path, "\0", detail, "\0"]) }
+  concat([kind, "\t", quote_if_needed(line.path), "\t", quote_if_needed(detail), "\n"])
+}
+
+fn kind_and_detail(row: Row) -> (Str, List<u8>) {
+  match row {
+    :folder(reading) => ("folder", reading.name.bytes)
+    :file(size) => ("file", "{size}".into_bytes())
+    :special => ("special", "-".bytes)
+    :link(text) => ("link", text)
+    :same(listed_as) => ("same", listed_as)
+    :broken(text) => ("broken", text)
+    :cycle(text) => ("cycle", text)
+    :unreadable(_) => ("unreadable", "-".bytes)
   }
 }
 

@@ -1,0 +1,189 @@
+// Runs the real main with `-m` on a simulated machine.
+import file_details
+import system
+import unix { FileControl, FileInfo }
+import server/scenarios { CommandResult, run_command }
+import ./main
+
+// Runs a test's commands on a machine that has these files, with these contents.
+fn with_tree(files: [(Str, Str)], scene: fn()) {
+  contents = files.map(file => (file.0, file.1.bytes))
+  scenarios.run(main.main, autostart: false, files: contents, scene)
+}
+
+fn link(at: Str, text: Str) {
+  scenarios.main_host().edit_disk(disk => {
+    with Fs, Disk, FileInfo, FileControl = edit disk {
+      file_details.make_symlink(system.any_path(text), system.any_path(at))
+    }
+  })
+}
+
+fn hard_link(at: Str, to: Str) {
+  scenarios.main_host().edit_disk(disk => {
+    with Fs, Disk, FileInfo, FileControl = edit disk {
+      file_details.make_hard_link(system.any_path(to), system.any_path(at))
+    }
+  })
+}
+
+// A space stands for the tab, and a semicolon for the line's end.
+pub fn printed(lines: Str, stderr: Str = "", exit_code: u8 = 0) -> CommandResult {
+  CommandResult { exit_code, stdout: lines.replace("; ", "\n").replace(" ", "\t") + "\n", stderr }
+}
+
+fn with_home(scene: fn()) {
+  files = [
+    ("home/note", "hello"),
+    ("home/data/photo", ""),
+    ("home/data/old/scan", "é\n"),
+    ("home/data-old", "xy"),
+    ("home/docs/cv", "c"),
+  ]
+
+  with_tree(files, scene)
+}
+
+test "each folder says whether it was read, and each file its size" with scenarios {
+  with_home(() => {
+    expect run_command("-m home") == printed(
+      "folder home read; folder home/data read; file home/data-old 2; folder home/data/old read; "
+        + "file home/data/old/scan 3; file home/data/photo 0; folder home/docs read; "
+        + "file home/docs/cv 1; file home/note 5"
+    )
+
+    expect run_command("--manifest -d 1 -s '*-old' home/") == printed(
+      "folder home read; folder home/data limit; folder home/docs limit; file home/note 5"
+    )
+  })
+}
+
+test "every start has one line, even one that's missing" with scenarios {
+  with_home(() => {
+    expect run_command("-m -s 'd*' ./home home home// ./home/note")
+      == printed("same ./home home; same ./home/note home/note; folder home read; file home/note 5")
+    expect run_command("-m home/docs gone/ gone") == printed(
+      "unreadable gone -; folder home/docs read; file home/docs/cv 1",
+      "can't read: gone: no such file or folder\n",
+      1,
+    )
+  })
+}
+
+test "under a depth limit, names go by the path that their folder is read by" with scenarios {
+  with_home(() => {
+    expect run_command("-m -d 1 home ./home/data") == printed(
+      "same ./home/data home/data; folder ./home/data/old limit; file ./home/data/photo 0; "
+        + "folder home read; folder home/data read; file home/data-old 2; folder home/docs limit; "
+        + "file home/note 5"
+    )
+
+    expect run_command("-m -d 2 -s docs home ./home/data") == printed(
+      "same ./home/data home/data; file ./home/data/old/scan 3; folder home read; "
+        + "folder home/data read; file home/data-old 2; folder home/data/old read; "
+        + "file home/data/photo 0; file home/note 5"
+    )
+  })
+}
+
+test "a path and a detail are each quoted, unless fields end in NUL" with scenarios {
+  with_tree([("\"q/a\tb", "1"), ("\"q/n\nl/x", "22")], () => {
+    expect run_command(`-m '"q' './"q'`) == printed(
+      `folder "\"q" read; file "\"q/a\tb" 1; folder "\"q/n\nl" read; file "\"q/n\nl/x" 2; `
+        + `same ./"q "\"q"`
+    )
+
+    expect run_command(`-m -0 '"q' './"q'`) == CommandResult {
+      stdout: "folder\0\"q\0read\0file\0\"q/a\tb\01\0folder\0\"q/n\nl\0read\0"
+        + "file\0\"q/n\nl/x\02\0same\0./\"q\0\"q\0",
+    }
+
+    link("\"q/l", "a\tb\n")
+    expect run_command(`-m -s 'a*' -s 'n*' '"q'`)
+      == printed(`folder "\"q" read; link "\"q/l" "a\tb\n"`)
+  })
+}
+
+test "hard links, links and pipes each have a line" with scenarios {
+  with_tree([("r/a/x", "abc")], () => {
+    hard_link("r/y", "r/a/x")
+    link("r/l", "a")
+    link("r/bad", "gone")
+    scenarios.main_host().edit_disk(disk => {
+      with Fs, Disk, FileInfo, FileControl = edit disk { file_details.make_pipe("r/p", 0o600) }
+    })
+
+    top = "folder r read; folder r/a read"
+    expect run_command("-m r")
+      == printed("{top}; same r/a/x r/y; link r/bad gone; link r/l a; special r/p -; file r/y 3")
+
+    expect run_command("-m -s y r")
+      == printed("{top}; file r/a/x 3; link r/bad gone; link r/l a; special r/p -")
+    expect run_command("-m -L r") == printed(
+      "{top}; same r/a/x r/y; broken r/bad gone; same r/l r/a; special r/p -; file r/y 3",
+      "broken link: r/bad -> gone\n",
+    )
+  })
+}
+
+test "a link that closes a loop is the same as its folder, and a cycle has its text"
+    with scenarios {
+  with_tree([("site/releases/v2/app", "1")], () => {
+    link("site/current", "releases/v2")
+    link("site/releases/v2/up", "../..")
+    link("site/c", "c")
+
+    expect run_command("-m -L site") == printed(
+      "folder site read; cycle site/c c; folder site/current read; file site/current/app 1; "
+        + "same site/current/up site; folder site/releases read; same site/releases/v2 site/current",
+      run_command("-L site").stderr,
+    )
+  })
+}
+
+test "a path that stands for a link and its target has the target's line" with scenarios {
+  with_tree([("disk/photo", "1")], () => {
+    scenarios.main_host().edit_disk(disk => { disk.folders["home"] = true })
+    link("home/data", "../disk")
+    through = "folder home read; folder home/data read; file home/data/photo 1"
+    disk = "folder disk read; file disk/photo 1; folder home read"
+    expect run_command("-m home home/data") == printed(through)
+    expect run_command("-m home home/data disk") == printed("{disk}; link home/data ../disk")
+
+    // The link's other names can't be restored from that line.
+    hard_link("home/x", "home/data")
+    hard_link("home/y", "home/data")
+    expect run_command("-m home home/data")
+      == printed("{through}; link home/x ../disk; link home/y ../disk")
+
+    // Here the start is listed for neither.
+    expect run_command("-m home home/y disk")
+      == printed("{disk}; link home/data ../disk; same home/x home/data; same home/y home/data")
+  })
+}
+
+test "a start that's a broken link has the first row that fits" with scenarios {
+  with_tree([("r/file", "")], () => {
+    link("r/bad", "gone")
+    missing = "can't read: r/bad: no such file or folder\n"
+    expect run_command("-m r/bad") == printed("unreadable r/bad -", missing, 1)
+    expect run_command("-m r r/bad")
+      == printed("folder r read; link r/bad gone; file r/file 0", missing, 1)
+    expect run_command("-m -L r r/bad") == printed(
+      "folder r read; broken r/bad gone; file r/file 0",
+      "{missing}broken link: r/bad -> gone\n",
+      1,
+    )
+  })
+}
+
+test "a folder that can't be opened has failed" with scenarios {
+  with_tree([("r/shut/file", "")], () => {
+    scenarios.main_host().edit_disk(disk => {
+      with Fs, Disk, FileInfo, FileControl = edit disk { file_details.chmod("r/shut", 0) }
+    })
+
+    expect run_command("-m r")
+      == printed("folder r read; folder r/shut failed", run_command("r").stderr, 1)
+  })
+}

@@ -105,6 +105,7 @@ fn walk_folders(options: Options, skip: Skip) -> Outcome {
     Finding { path: doubt.route.path, problem: try disk.look_again(doubt) }
   }))
 
+  outcome.settle_manifest()
   outcome
 }
 

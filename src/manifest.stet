@@ -1,5 +1,6 @@
 // Decides what the manifest says of each path.
 import ./listing { Problem, Target }
+import ./registry { Finding }
 import ./sightings { Reading, Sightings }
 import ./visited { ObjectId, Visited }
 
@@ -88,6 +89,16 @@ fn describes(listed: Listed, id: ObjectId, row: Row) -> Bool {
     :unreadable(_) => false
     else => listed.row == row
   }
+}
+
+// Returns the reason for each `unreadable` line.
+pub fn Manifest.findings(self) -> List<Finding> {
+  @listed.filter_map((path, listed) => finding_for(path, listed.row))
+    + @others.filter_map((path, row) => finding_for(path, row))
+}
+
+fn finding_for(path: [u8], row: Row) -> Finding? {
+  if row is :unreadable(problem) { Finding { path, problem } } else { none }
 }
 
 // Returns the lines, sorted bytewise by path.

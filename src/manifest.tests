@@ -187,3 +187,88 @@ test "a folder that can't be opened has failed" with scenarios {
       == printed("folder r read; folder r/shut failed", run_command("r").stderr, 1)
   })
 }
+
+// The fake disk's failures never hit a link's text. This refuses it for names that have "shut".
+data ShutLinks {}
+
+ShutLinks is FileInfo {
+  fn read_link_in(self, folder: system.OpenFile, name: [u8]) -> FileInfo.read_link_in {
+    if name.contains("shut") { :failed(:denied) } else { FileInfo.read_link_in(folder, name) }
+  }
+
+  forward stat, stat_of, id_of, open_parent, read_folder, read_names, disk_space, get_attribute
+  forward read_attributes, check_access, has_writer_in, real_path_of, take_cause, forget_causes
+  forward are_new_files_private
+}
+
+fn main_with_shut_links() -> u8 {
+  with FileInfo = ShutLinks {} { main.main() }
+}
+
+fn with_shut_links(scene: fn()) {
+  scenarios.run(main_with_shut_links, autostart: false, files: [("r/lib/file", "".bytes)], scene)
+}
+
+fn denied(path: Str) -> Text { "can't read: {path}: {system.FsError.denied}\n" }
+
+test "a link whose text can't be read is unreadable, and no name is the same as it" with scenarios {
+  with_shut_links(() => {
+    link("r/shut", "gone")
+    expect run_command("-s lib r") == CommandResult { stdout: "r\nr/shut\n" }
+    expect run_command("-m -s lib r")
+      == printed("folder r read; unreadable r/shut -", denied("r/shut"), 1)
+
+    hard_link("r/x", "r/shut")
+    hard_link("r/y-shut", "r/shut")
+    expect run_command("-m -s lib r") == printed(
+      "folder r read; unreadable r/shut -; link r/x gone; unreadable r/y-shut -",
+      denied("r/shut") + denied("r/y-shut"),
+      1,
+    )
+  })
+}
+
+test "such a link keeps its listed path, even if its folder is read by another" with scenarios {
+  with_shut_links(() => {
+    link("r/lib/shut", "gone")
+    link("r/lib-old", "lib")
+    expect run_command("-m -d 5 -s file r r/lib-old") == printed(
+      "folder r read; folder r/lib read; link r/lib-old lib; unreadable r/lib-old/shut -; "
+        + "unreadable r/lib/shut -",
+      denied("r/lib-old/shut") + denied("r/lib/shut"),
+      1,
+    )
+  })
+}
+
+test "a link's text isn't missed if its path's line is for what it leads to" with scenarios {
+  with_shut_links(() => {
+    link("r/a-shut", "lib")
+    expect run_command("-m r r/a-shut")
+      == printed("folder r read; folder r/a-shut read; file r/a-shut/file 0; same r/lib r/a-shut")
+  })
+}
+
+test "whichever call on the disk fails, the manifest is whole or shows the one gap" with scenarios {
+  with_tree([("r/a/file", "1"), ("out/other", "22")], () => {
+    link("r/out", "../out")
+    link("r/bad", "gone")
+    arguments = each("-m -j 2 r", "-m -L -j 2 r")
+    whole = run_command(arguments)
+    results = List.filled_by(30, call => {
+      scenarios.main_host().edit_disk(disk => { disk.failing_calls = [call] })
+      run_command(arguments)
+    })
+
+    expect results[0] != whole and results[29] == whole  // So every call has had its turn.
+    for result in results.filter(result => result != whole) {
+      reported = result.stderr.lines().filter_map(line => line.strip_prefix("can't read: "))
+      expect result.exit_code == 1 and reported.size == 1
+      missed = reported[0].cut(':').0
+      lines = result.stdout.lines()
+      expect lines.filter(line => not whole.stdout.lines().has(line)) is [gap]
+        and (gap == "unreadable\t{missed}\t-" or gap == "folder\t{missed}\tfailed")
+      expect whole.stdout.lines().all(line => lines.has(line) or line.contains("\t{missed}"))
+    }
+  })
+}

@@ -50,6 +50,13 @@ pub fn Outcome.add_findings(edit self, more: [Finding]) {
   @findings = in_order(@findings + more)
 }
 
+// Adds to the report what only the manifest couldn't read, such as a link's text.
+pub fn Outcome.settle_manifest(edit self) {
+  made = @manifest else return
+  known = Set.of(@findings)
+  @add_findings(made.findings().filter(finding => not known.has(finding)))
+}
+
 fn in_order(findings: [Finding]) -> List<Finding> {
   claim every finding in findings { result.has(finding) }
 

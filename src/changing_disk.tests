@@ -5,6 +5,7 @@ import system
 import unix { FileControl, FileInfo }
 import server/scenarios { CommandResult, run_command }
 import ./main
+import ./manifest { hard_link, link, printed }
 
 // Returns how a command ended, and whether it got as far as the operation that the change is
 // before.
@@ -90,14 +91,18 @@ fn free_inode(path: Str, kind: Kind) {
   move("draft", path)
 }
 
-// Returns each way that `treewalk r` ends, with the change before each call on the disk in turn.
-fn results_with_change(make_tree: fn(), change: concurrent fn()) -> List<CommandResult> {
+// Returns each way that a command ends, with the change before each call on the disk in turn.
+fn results_with_change(
+  make_tree: fn(),
+  change: concurrent fn(),
+  arguments: Text = "r",
+) -> List<CommandResult> {
   var results = List<CommandResult>(), operation = 0, is_changed = true
   while is_changed {
     operation += 1
     scenarios.run(main.main, autostart: false, () => {
       make_tree()
-      (result, came_in_time) = run_with_change("r", operation, change)
+      (result, came_in_time) = run_with_change(arguments, operation, change)
       results.push_unique(result)
       is_changed = came_in_time
     })
@@ -218,6 +223,75 @@ test "if the second look at a name fails, it's reported with the disk's reason" 
   }
 
   expect results.filter(result => result != no_failure).last_items(2) == [failure, failure]
+}
+
+test "in a manifest, a name that was taken for another is unreadable" with scenarios {
+  results = results_with_change(
+    () => for path in ["r/a/first", "r/b/c/second"] { write(path) },
+    () => pass_inode("r/a/first", "r/b/c/second"),
+    "-m r",
+  )
+
+  rest = "folder r read; folder r/a read; file r/a/first 3; folder r/b read; folder r/b/c read"
+  expect results == [
+    printed("{rest}; file r/b/c/second 3"),
+    printed("{rest}; unreadable r/b/c/second -", taken_for("r/b/c/second", "r/a/first"), 1),
+  ]
+}
+
+// `r/a/new` is found last, because `r/b` is read first.
+fn make_lock() {
+  make_folders(["r", "r/a", "r/b"])
+  write("r/b/lock")
+}
+
+fn pass_lock_on() {
+  free_inode("r/b/lock", :file)
+  move("r/b/lock", "removed")
+  make("r/a/new", :file)
+}
+
+const new_file = "folder r read; folder r/a read; file r/a/new 0; folder r/b read"
+
+test "in a manifest, a name that lost its inode and is gone has no line" with scenarios {
+  results = results_with_change(make_lock, pass_lock_on, "-m -j 1 r")
+  expect results.has(printed(new_file))
+  expect results.all(result => {
+    not (result.stdout.contains("r/a/new") and result.stdout.contains("r/b/lock"))
+  })
+}
+
+test "in a manifest, a link that's left behind by such a name is unreadable" with scenarios {
+  results = results_with_change(() => {
+    make_lock()
+    link("r/b/to-lock", "lock")
+  }, pass_lock_on, "-m -L -j 1 r")
+
+  expect results.has(
+    printed("{new_file}; unreadable r/b/to-lock -", taken_for("r/b/to-lock", "r/a/new"), 1)
+  )
+
+  expect results.all(result => result.stdout.contains("\tr/b/to-lock\t"))
+}
+
+test "in a manifest, no name of the old file is the same as the new one" with scenarios {
+  results = results_with_change(
+    () => {
+      make_lock()
+      hard_link("r/b/other", "r/b/lock")
+    },
+    () => {
+      free_inode("r/b/other", :file)
+      pass_lock_on()
+    },
+    "-m -j 1 r",
+  )
+
+  expect results.has(
+    printed("{new_file}; unreadable r/b/other -", taken_for("r/b/other", "r/a/new"), 1)
+  )
+
+  expect not results.any(result => result.stdout.contains("\tr/a/new\n"))
 }
 
 table File | path: Str {

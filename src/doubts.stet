@@ -4,11 +4,15 @@
 // walk. The two then have different change times. But so does one file that was written between
 // two of its names, and only another look at the disk can tell which it was.
 import system { FileTime }
+import ./listing { Problem }
 import ./route { Route }
 import ./visited { ObjectId, Visited }
 
 // A route that was left out of the list, because it seemed to lead to what's listed by another.
 pub data Doubt { route: Route, listed_as: Route }
+
+// What another look at a doubt's route shows.
+pub type Verdict = same_object | gone | problem(Problem)
 
 pub type Doubts {
   change_times: Map<ObjectId, FileTime> = Map(),  // as they were first seen

@@ -101,11 +101,12 @@ fn walk_folders(options: Options, skip: Skip) -> Outcome {
     job => disk.read(job),
   )
 
-  outcome.add_findings(outcome.doubts.filter_map(doubt => {
+  reported = outcome.doubts.filter_map(doubt => {
     Finding { path: doubt.route.path, problem: try disk.look_again(doubt) }
-  }))
+  })
 
-  outcome.settle_manifest()
+  outcome.add_findings(reported)
+  outcome.settle_manifest(reported, doubt => disk.judge(doubt))
   outcome
 }
 

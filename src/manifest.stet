@@ -1,4 +1,5 @@
 // Decides what the manifest says of each path.
+import ./doubts { Doubt, Verdict }
 import ./listing { Problem, Target }
 import ./registry { Finding }
 import ./sightings { Reading, Sightings }
@@ -35,24 +36,26 @@ data Listed { id: ObjectId, row: Row }
 pub type Manifest {
   listed: Map<List<u8>, Listed>,
   others: Map<List<u8>, Row>,  // the paths that aren't in the list
+  doubts: List<Doubt>,
 }
 
 pub fn Manifest.new(seen: Sightings, visited: Visited) -> Manifest {
   listed = listed_rows(seen, visited)
-  var others = Map<List<u8>, Row>()
+  var others = Map<List<u8>, Row>(), doubts = List<Doubt>()
   for (route, target) in seen.names {
     if listed.has(route.path) { continue }
     var row = own_row(target, seen)
     if target is :file(id, _, _) | :folder(id, _, _) {
-      listed_as = visited.best[id].path
-      if describes(listed[listed_as], id, row) { row = :same(listed_as) }
+      listed_as = visited.best[id]
+      if not looks_alike(target, seen.listed[id]) { doubts.push(Doubt { route, listed_as }) }
+      if describes(listed[listed_as.path], id, row) { row = :same(listed_as.path) }
     }
 
     if others.get(route.path) is some(kept) and rank(kept) < rank(row) { continue }
     others[route.path] = row
   }
 
-  Manifest { listed, others }
+  Manifest { listed, others, doubts }
 }
 
 fn listed_rows(seen: Sightings, visited: Visited) -> Map<List<u8>, Listed> {
@@ -82,12 +85,40 @@ fn own_row(target: Target, seen: Sightings) -> Row {
   }
 }
 
+// Two sightings of an inode that differ may be of two objects. Every name is compared with the
+// listed one, since `Doubts` doesn't have those that lost to a better name before the inode
+// changed.
+fn looks_alike(one: Target, other: Target) -> Bool {
+  match (one, other) {
+    (:folder(_, changed, _), :folder(_, other_changed, _)) => changed == other_changed
+    else => one == other
+  }
+}
+
 // Returns true if a name with this object and row can be restored from the listed path's line.
 fn describes(listed: Listed, id: ObjectId, row: Row) -> Bool {
   listed.id == id and match row {
     :file(_) => listed.row is :file(_)  // It may have been written between its names.
     :unreadable(_) => false
     else => listed.row == row
+  }
+}
+
+// Corrects the lines of names whose inodes may have changed hands. `reported` has those that have
+// already been looked at again and found wanting, and `judge` is asked about the rest.
+pub fn Manifest.settle(edit self, reported: [Finding], judge: fn(Doubt) -> Verdict) {
+  for finding in reported {
+    if edit @others.get(finding.path) is some(row) { row = :unreadable(finding.problem) }
+  }
+
+  for doubt in replace(edit @doubts, []) {
+    path = doubt.route.path
+    if @others.get(path) is none | some(:unreadable(_)) { continue }
+    match judge(doubt) {
+      :same_object => {}
+      :gone => @others.swap_remove(path)
+      :problem(problem) => @others[path] = :unreadable(problem)
+    }
   }
 }
 

@@ -11,7 +11,7 @@ fn with_tree(files: [(Str, Str)], scene: fn()) {
   scenarios.run(main.main, autostart: false, files: contents, scene)
 }
 
-fn link(at: Str, text: Str) {
+pub fn link(at: Str, text: Str) {
   scenarios.main_host().edit_disk(disk => {
     with Fs, Disk, FileInfo, FileControl = edit disk {
       file_details.make_symlink(system.any_path(text), system.any_path(at))
@@ -19,7 +19,7 @@ fn link(at: Str, text: Str) {
   })
 }
 
-fn hard_link(at: Str, to: Str) {
+pub fn hard_link(at: Str, to: Str) {
   scenarios.main_host().edit_disk(disk => {
     with Fs, Disk, FileInfo, FileControl = edit disk {
       file_details.make_hard_link(system.any_path(to), system.any_path(at))

@@ -3,7 +3,7 @@ import file_details
 import io
 import system
 import unix { FileInfo, Metadata }
-import ./doubts { Doubt }
+import ./doubts { Doubt, Verdict }
 import ./listing { Entry, FileKind, Job, Listing, Problem, Target }
 import ./route { Route, join }
 import ./skip { Skip }
@@ -179,6 +179,20 @@ pub fn Reader.look_again(self, doubt: Doubt) -> Problem? {
     :taken_for(doubt.listed_as.path)
   } catch e {
     :unreadable(e.reason)
+  }
+}
+
+// Like `look_again`, for the manifest, where only a name that has been removed may go without a
+// line. A link is still there when what it led to has gone.
+pub fn Reader.judge(self, doubt: Doubt) -> Verdict {
+  claim every file_details.metadata(_, _) failed e { result == :problem(:unreadable(e.reason)) }
+
+  {
+    if @id_now(doubt.route) is some(id) and @id_now(doubt.listed_as) == id { return :same_object }
+    if id_at(doubt.route.path, follow: false) is none { return :gone }
+    :problem(:taken_for(doubt.listed_as.path))
+  } catch e {
+    :problem(:unreadable(e.reason))
   }
 }
 

@@ -3,7 +3,7 @@
 // A folder can only be read once, so its path has to be final by then. The walk therefore goes in
 // rounds, each for the folders whose paths have the same number of components. A round begins when
 // the last one's listings are all in, since no better path to its folders can turn up after that.
-import ./doubts { Doubt, Doubts }
+import ./doubts { Doubt, Doubts, Verdict }
 import ./listing { Entry, Job, Listing, Problem, Target }
 import ./loops { Edge }
 import ./manifest { Manifest }
@@ -50,11 +50,13 @@ pub fn Outcome.add_findings(edit self, more: [Finding]) {
   @findings = in_order(@findings + more)
 }
 
-// Adds to the report what only the manifest couldn't read, such as a link's text.
-pub fn Outcome.settle_manifest(edit self) {
-  made = @manifest else return
+// Settles the manifest's doubts, and reports what only it couldn't read, such as a link's text.
+pub fn Outcome.settle_manifest(edit self, reported: [Finding], judge: fn(Doubt) -> Verdict) {
+  edit made = @manifest else return
+  made.settle(reported, judge)
   known = Set.of(@findings)
-  @add_findings(made.findings().filter(finding => not known.has(finding)))
+  more = made.findings().filter(finding => not known.has(finding))
+  @add_findings(more)
 }
 
 fn in_order(findings: [Finding]) -> List<Finding> {

@@ -403,3 +403,50 @@ test "whenever the tree changes, what's there throughout is listed or reported" 
     if run.change is :write(_) | :touch(_) { expect result == undisturbed }
   })
 }
+
+// Returns each path's kind and detail.
+fn lines_by_path(result: CommandResult) -> Map<Text, (Text, Text)> {
+  var lines = Map<Text, (Text, Text)>()
+  for line in result.stdout.lines() {
+    [kind, path, detail] = line.split('\t').list() else panic("not three fields")
+    expect not lines.has(path)
+    lines[path] = (kind, detail)
+  }
+
+  lines
+}
+
+test "whenever the tree changes, each name has one line, and `same` is true" (run: Run)
+    with scenarios {
+  files = File.all.map(file => (file.path, "".bytes))
+  arguments = "-m {run.arguments()}"
+  scenarios.run(main.main, autostart: false, files: files, () => {
+    run.make_links()
+    undisturbed = run_command(arguments)
+    before = run.inodes()
+    (result, _) = run_with_change(arguments, run.operation, () => run.change.make())
+    after = run.inodes()
+
+    reported = reported_in(result)
+    expect result.exit_code == if reported.is_empty() { 0 } else { 1 }
+
+    lines = lines_by_path(result)
+    for path, _ in lines_by_path(undisturbed) {
+      expect lines.has(path) or (run.change is :move_over(from, _) and from.path == path)
+    }
+
+    for path, (kind, detail) in lines {
+      if kind == "unreadable" { expect reported.has(path) }
+      if kind != "same" { continue }
+      expect lines[detail].0 is "folder" | "file" | "link"
+      expect [before, after].any(
+        inodes => inodes.has(path) and inodes.get(path) == inodes.get(detail)
+      )
+    }
+
+    if run.change is :write(_) | :touch(_) {
+      expect result.stdout.replace("\t3\n", "\t0\n") == undisturbed.stdout
+      expect result.stderr == undisturbed.stderr
+    }
+  })
+}

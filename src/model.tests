@@ -232,6 +232,52 @@ pub fn Run.expected(self) -> CommandResult {
   }
 }
 
+// Returns the kind and the detail of an object's listed path.
+fn Run.describe(self, object: Text, found: Found) -> (Text, Text) {
+  if folders.has(object) {
+    ("folder", if found.entered.has(object) { "read" } else { "limit" })
+  } else if files.has(object) {
+    ("file", "{object.size}")
+  } else {
+    ("link", @link_text(object))
+  }
+}
+
+// Lists every row of the ticket's table that fits each path, and takes the first.
+pub fn Run.expected_manifest(self) -> Text {
+  found = @plain_walk()
+  var fitting = List<(Text, (Text, Text))>()
+  for object, path in found.listed { fitting.push((path, @describe(object, found))) }
+  for folder, folder_path in found.entered {
+    for (name, end) in @names_read(folder, folder_path) {
+      fitting.push(
+        (
+          "{folder_path}/{name}",
+          match end {
+            :object(object) => ("same", found.listed[object])
+            :nothing => ("broken", @link_text("{folder}/{name}"))
+            :cycle => ("cycle", @link_text("{folder}/{name}"))
+          },
+        )
+      )
+    }
+  }
+
+  for (path, end) in @starts() {
+    fitting.push(
+      (
+        path,
+        if end is :object(object) { ("same", found.listed[object]) } else { ("unreadable", "-") },
+      )
+    )
+  }
+
+  kinds: List<Text> = ["folder", "file", "special", "link", "same", "broken", "cycle", "unreadable"]
+  fitting.sort_by(((path, row)) => (path[..], kinds.find(row.0) else panic("no such kind")))
+  fitting.dedup_by(line => line.0)
+  fitting.map(((path, (kind, detail))) => "{kind}\t{path}\t{detail}\n").join("")
+}
+
 pub fn Run.folders_read(self) -> Int {
   @plain_walk().entered.count((object, _) => folders.has(object))
 }
@@ -275,19 +321,31 @@ fn Run.arguments(self) -> Text {
   words.join(" ")
 }
 
-// Runs a test's commands on a machine that has this tangle.
+// Runs a test's commands on a machine that has this tangle. Each file holds its own path.
 fn Run.with_tangle(self, scene: fn()) {
-  scenarios.run(main.main, autostart: false, files: files.map(path => (path[..], "".bytes)), () => {
-    scenarios.main_host().edit_disk(disk => {
-      with Fs, Disk, FileInfo, FileControl = edit disk { @make_links() }
-    })
+  scenarios.run(
+    main.main,
+    autostart: false,
+    files: files.map(path => (path[..], path.bytes)),
+    () => {
+      scenarios.main_host().edit_disk(disk => {
+        with Fs, Disk, FileInfo, FileControl = edit disk { @make_links() }
+      })
 
-    scene()
-  })
+      scene()
+    },
+  )
 }
 
 test "the list and the report are the model's" (run: Run) with scenarios {
   run.with_tangle(() => { expect run_command(run.arguments()) == run.expected() })
+}
+
+test "the manifest is the model's, with the same report" (run: Run) with scenarios {
+  run.with_tangle(() => {
+    expect run_command("-m {run.arguments()}")
+      == CommandResult { ..run.expected(), stdout: run.expected_manifest() }
+  })
 }
 
 test "doubling any slash in a pattern or a start changes nothing" (run: Run) with scenarios {

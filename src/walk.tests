@@ -50,9 +50,9 @@ data Plan {
 
 // Walks as main does, but logs each read and has it take some time.
 fn Plan.walk(self, delay: concurrent fn() -> Duration) -> Outcome {
-  var registry = Registry.new(@limit, @disk.skip)
+  var registry = Registry.new(@limit, @disk.skip, @disk.tells_kinds)
   for start in @starts {
-    registry.start_at(Route.start(start), reader.look_up_start(start))
+    registry.start_at(Route.start(start), reader.look_up_start(start, @disk.tells_kinds))
   }
 
   run(registry, @readers, job => {
@@ -109,6 +109,25 @@ test "in any order on a drawn tangle, the plain walk's folders are read once eac
   expect text_of(outcome) == expected.stdout.lines().join(" ")
   expect outcome.findings.flat_map(finding => output.report_line(finding)) == expected.stderr.bytes
   expect Reads.total() == drawn.folders_read()
+}
+
+test "in any order on a drawn tangle, the manifest is the model's" (drawn: Run) {
+  for path in model.files { Fs.files[path] = path.bytes }
+  drawn.make_links()
+  outcome = Plan {
+    starts: drawn.starts().map(start => start.0),
+    readers: drawn.readers,
+    limit: drawn.limit,
+    disk: Reader {
+      follows_links: drawn.follows,
+      skip: Skip.new(drawn.patterns()),
+      tells_kinds: true,
+    },
+  }.walk_in_any_order()
+
+  lines = (outcome.manifest else panic("no manifest")).lines()
+  expect lines.flat_map(line => output.manifest_line(line, false))
+    == drawn.expected_manifest().bytes
 }
 
 test "the readers work at the same time, up to their number" {

@@ -47,3 +47,17 @@ for readers in ["1", "4", "4", "255"]:
     assert done.stdout.splitlines() == expected, f"the list is wrong with {readers} readers"
     reports.add(done.stderr)
 assert len(reports) == 1 and reports.pop().startswith("loop: ")
+
+# The manifest has the same report, the list's paths, and a `same` line for each link.
+manifests = set()
+for readers in ["1", "4", "255"]:
+    command = [os.environ["PROGRAM"], "-m", "-L", "-j", readers, "top"]
+    with_manifest = subprocess.run(command, capture_output=True, text=True, timeout=100, check=True)
+    assert with_manifest.stderr == done.stderr
+    manifests.add(with_manifest.stdout)
+assert len(manifests) == 1
+lines = [line.split("\t") for line in manifests.pop().splitlines()]
+assert [path for kind, path, _ in lines if kind != "same"] == expected
+others = {path: detail for kind, path, detail in lines if kind == "same"}
+assert len(others) == 10000 and set(others.values()) <= set(expected)
+assert all(os.path.samefile(path, detail) for path, detail in others.items())

@@ -75,6 +75,8 @@ fn walk_folders(options: Options, skip: Skip) -> Outcome {
     every Registry.start_at(_, route, target) returned _ { result.has_noted(route, target) }
   }
 
+  claim if succeeds { (result.manifest is not none) == options.manifest }
+
   // No path has more names after those of its starting folder than the user's limit.
   claim if succeeds and options.max_depth is some(limit) {
     every path in result.paths {
@@ -106,6 +108,7 @@ fn walk_folders(options: Options, skip: Skip) -> Outcome {
   })
 
   outcome.add_findings(reported)
+  prove every Registry.start_at(_, route, target) returned _ { outcome.has_noted(route, target) }
   outcome.settle_manifest(reported, doubt => disk.judge(doubt))
   outcome
 }

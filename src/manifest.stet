@@ -31,15 +31,36 @@ table rank(row: Row) -> Int {
 }
 
 // A listed path's row, and which of the objects that are listed by that path it describes.
-data Listed { id: ObjectId, row: Row }
+pub data Listed { id: ObjectId, row: Row }
 
 pub type Manifest {
-  listed: Map<List<u8>, Listed>,
-  others: Map<List<u8>, Row>,  // the paths that aren't in the list
-  doubts: List<Doubt>,
+  pub readonly listed: Map<List<u8>, Listed>,
+  pub readonly others: Map<List<u8>, Row>,  // the paths that aren't in the list
+  pub readonly doubts: List<Doubt>,
 }
+  claim every path, _ in @others { not @listed.has(path) }
+
+  // A `same` line names a listed path, and a listed path is never `same`.
+  claim every _, row in @others {
+    if row is :same(listed_as) { @listed.has(listed_as) }
+  }
+  claim every _, listed in @listed { listed.row is not :same(_) }
 
 pub fn Manifest.new(seen: Sightings, visited: Visited) -> Manifest {
+  // Every path of the list has a line, which describes an object that's listed by that path.
+  claim every _, route in visited.best { result.listed.has(route.path) }
+  claim every path, listed in result.listed { visited.best.get(listed.id)?.path == path }
+
+  // So has every start, and every name that was read.
+  claim every (route, _) in seen.names {
+    result.listed.has(route.path) or result.others.has(route.path)
+  }
+
+  // A path is only `same` if it was seen to lead to the object that the other line describes.
+  claim every path, row in result.others {
+    if row is :same(listed_as) { was_seen(path, result.listed[listed_as].id, seen) }
+  }
+
   listed = listed_rows(seen, visited)
   var others = Map<List<u8>, Row>(), doubts = List<Doubt>()
   for (route, target) in seen.names {
@@ -58,7 +79,17 @@ pub fn Manifest.new(seen: Sightings, visited: Visited) -> Manifest {
   Manifest { listed, others, doubts }
 }
 
+spec fn was_seen(path: [u8], object: ObjectId, seen: Sightings) -> Bool {
+  any (route, target) in seen.names {
+    route.path == path and target is :file(id, _, _) | :folder(id, _, _) and id == object
+  }
+}
+
 fn listed_rows(seen: Sightings, visited: Visited) -> Map<List<u8>, Listed> {
+  claim every _, route in visited.best { result.has(route.path) }
+  claim every path, listed in result { visited.best.get(listed.id)?.path == path }
+  claim every _, listed in result { listed.row is not :same(_) }
+
   var listed = Map<List<u8>, Listed>()
   for id, route in visited.best {
     row = own_row(seen.listed[id], seen)
@@ -107,6 +138,17 @@ fn describes(listed: Listed, id: ObjectId, row: Row) -> Bool {
 // Corrects the lines of names whose inodes may have changed hands. `reported` has those that have
 // already been looked at again and found wanting, and `judge` is asked about the rest.
 pub fn Manifest.settle(edit self, reported: [Finding], judge: fn(Doubt) -> Verdict) {
+  claim identical(@listed, old @listed)
+
+  // A line is dropped only if its name was in doubt.
+  claim every path, _ in old @others {
+    @others.has(path) or any doubt in old @doubts { doubt.route.path == path }
+  }
+
+  // A line can only become `unreadable`, and one that was reported does.
+  claim every path, row in @others { (old @others).get(path) == row or row is :unreadable(_) }
+  claim every finding in reported { @others.get(finding.path) is none | some(:unreadable(_)) }
+
   for finding in reported {
     if edit @others.get(finding.path) is some(row) { row = :unreadable(finding.problem) }
   }
@@ -124,6 +166,14 @@ pub fn Manifest.settle(edit self, reported: [Finding], judge: fn(Doubt) -> Verdi
 
 // Returns the reason for each `unreadable` line.
 pub fn Manifest.findings(self) -> List<Finding> {
+  claim every path, listed in @listed {
+    if listed.row is :unreadable(problem) { result.has(Finding { path, problem }) }
+  }
+
+  claim every path, row in @others {
+    if row is :unreadable(problem) { result.has(Finding { path, problem }) }
+  }
+
   @listed.filter_map((path, listed) => finding_for(path, listed.row))
     + @others.filter_map((path, row) => finding_for(path, row))
 }
@@ -134,6 +184,16 @@ fn finding_for(path: [u8], row: Row) -> Finding? {
 
 // Returns the lines, sorted bytewise by path.
 pub fn Manifest.lines(self) -> List<Line> {
+  // They're in order, and no path has two.
+  claim every i in 1..result.size { result[i - 1].path < result[i].path }
+
+  // None is lost or made up.
+  claim every path, listed in @listed { result.has(Line { path, row: listed.row }) }
+  claim every path, row in @others { result.has(Line { path, row }) }
+  claim every line in result {
+    @listed.get(line.path)?.row == line.row or @others.get(line.path) == line.row
+  }
+
   (@listed.keys() + @others.keys()).sorted().map(path => Line { path, row: @row(path) })
 }
 

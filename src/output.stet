@@ -75,6 +75,11 @@ proof fn reads_back(path: [u8]) {
 
 // Returns a line of the manifest, with its ending.
 pub fn manifest_line(line: Line, ends_with_nul: Bool) -> List<u8> {
+  // No name or link's text can add a field or a line.
+  claim if not ends_with_nul {
+    result.count(byte => byte == '\t') == 2 and result.count(byte => byte == '\n') == 1
+  }
+
   (kind, detail) = kind_and_detail(line.row)
   if ends_with_nul { return concat([kind, "\0", line.path, "\0", detail, "\0"]) }
   concat([kind, "\t", quote_if_needed(line.path), "\t", quote_if_needed(detail), "\n"])

@@ -34,6 +34,12 @@ pub type Outcome {
     every j in 0..i { @paths[j] != @paths[i] }
   }
 
+  // The manifest's listed paths are those of the list.
+  claim if @manifest is some(made) {
+    (every path in @paths { made.listed.has(path) })
+      and every path, _ in made.listed { @paths.has(path) }
+  }
+
 // Returns true if what a route leads to was considered for the list, or else is in the report.
 pub spec fn Outcome.has_noted(self, route: Route, target: Target) -> Bool {
   match target {
@@ -46,12 +52,23 @@ pub fn Outcome.add_findings(edit self, more: [Finding]) {
   claim every finding in old @findings { @findings.has(finding) }
   claim every finding in more { @findings.has(finding) }
   claim @paths == old @paths and identical(@visited, old @visited)
+  claim identical(@manifest, old @manifest)
 
   @findings = in_order(@findings + more)
 }
 
 // Settles the manifest's doubts, and reports what only it couldn't read, such as a link's text.
 pub fn Outcome.settle_manifest(edit self, reported: [Finding], judge: fn(Doubt) -> Verdict) {
+  claim every finding in old @findings { @findings.has(finding) }
+  claim @paths == old @paths and identical(@visited, old @visited)
+  claim (@manifest is none) == (old @manifest is none)
+  claim if @manifest is none { @findings == old @findings }
+
+  // Each `unreadable` line has its reason in the report.
+  claim if @manifest is some(settled) {
+    every finding in settled.findings() { @findings.has(finding) }
+  }
+
   edit made = @manifest else return
   made.settle(reported, judge)
   known = Set.of(@findings)
@@ -80,7 +97,7 @@ pub type Registry {
   edges: List<Edge> = [],
   doubts: Doubts = Doubts.new(),
   kept: Map<ObjectId, Kept> = Map(),  // only under a depth limit, for `revisit`
-  sightings: Sightings?,  // only for a manifest
+  pub readonly sightings: Sightings?,  // only for a manifest
   pub readonly given: ProofOnly<List<ObjectId>> = proof_only([]),  // the folders of all jobs so far
   pub readonly folders_found: ProofOnly<List<(ObjectId, Size)>> = proof_only([]),  // with depths
 }
@@ -116,6 +133,8 @@ pub type Registry {
       and (old @findings).is_prefix_of(@findings)
   }
 
+  claim every method { (@sightings is none) == (old @sightings is none) }
+
 // Returns true if what a route leads to is on its way to the list, or else to the report.
 pub spec fn Registry.has_noted(self, route: Route, target: Target) -> Bool {
   match target {
@@ -131,6 +150,7 @@ pub fn Registry.new(
   makes_manifest: Bool = false,
 ) -> Registry {
   claim result.visited.max_depth == max_depth and result.given.is_empty()
+  claim (result.sightings is not none) == makes_manifest
 
   sightings = if makes_manifest { some(Sightings.new()) } else { none }
   Registry { visited: Visited.new(max_depth), skip, sightings }
@@ -280,6 +300,7 @@ pub fn Registry.outcome(self) -> Outcome {
 
   claim every finding in @findings { result.findings.has(finding) }
   claim identical(result.visited, @visited)
+  claim (result.manifest is none) == (@sightings is none)
 
   Outcome {
     paths: @visited.paths(),

@@ -35,6 +35,7 @@ pub fn run(
 // Returns true if the walk kept the registry's limit, and what it had already found.
 spec fn is_outcome_of(outcome: Outcome, registry: Registry) -> Bool {
   outcome.visited.max_depth == registry.visited.max_depth
+    and (outcome.manifest is none) == (registry.sightings is none)
     and registry.visited.offers.is_prefix_of(outcome.visited.offers)
     and every finding in registry.findings { outcome.findings.has(finding) }
 }
@@ -83,6 +84,9 @@ fn serve(take registry: Registry, readers: ReaderCount) -> Outcome {
   while idle.size < readers {
     invariant replies_are_among(registry.given)
     invariant holds_all_recorded(registry)
+    invariant (old registry).visited.offers.is_prefix_of(registry.visited.offers)
+    invariant (old registry).findings.is_prefix_of(registry.findings)
+    invariant (registry.sightings is none) == ((old registry).sightings is none)
 
     (ticket, report) = mailbox.receive(Reports) else fail NoAnswer {}
     idle.push(ticket)

@@ -59,6 +59,6 @@
 - A name is `same` only if the listed path's line describes it. Otherwise it gets a line of its own
   kind, as when a link's text could be read by this name and not by the listed one, or a starting
   folder was replaced and its path is listed for two objects. That path gets the first row that fits,
-  and then the object that was seen later.
+  and then the object that was found later.
 - A link that's removed just before its text is read is `unreadable`. So is a followed link that's
   still there when its target has gone and the target's inode has changed hands.

@@ -13,6 +13,7 @@ disks. Several readers list folders in parallel, and the output is the same whic
 | `-s`, `--skip PATTERN` | Don't list or enter what matches. It can be repeated. |
 | `-j`, `--readers N` | Read N folders at once, from 1 to 255. The default is one for each core. |
 | `-0`, `--null` | End each path with a NUL byte, and quote none. Use this in scripts. |
+| `-m`, `--manifest` | Print [a manifest](#the-manifest), with every name and what it is, in place of the list. |
 
     $ mkdir -p tmp/demo/a/b && cd tmp && touch demo/a/b/file demo/a/x.o
     $ ln -s a/b demo/short && ln -s .. demo/a/up && ln -s gone demo/bad
@@ -73,7 +74,63 @@ with `| head`, it's 141, and if the report's does, it's 3. It's 102 if memory ru
 limit on open files is too low to start the readers.
 
 The list is held in memory. On four cores, a million cached files took 1 to 3 s and 285 MB, or
-380 MB with a depth limit.
+380 MB with a depth limit. Their manifest took 2 to 4 s and 580 MB, or 700 MB with a depth limit.
+
+## The manifest
+The list drops an object's other names. With `-m` there's one line for each path in the list, each
+starting folder, and each unskipped name in a folder that was read, under the path that it's read by.
+
+    $ ../out/treewalk --manifest --follow --skip '*.o' demo 2>/dev/null
+    folder	demo	read
+    folder	demo/a	read
+    same	demo/a/b	demo/short
+    same	demo/a/up	demo
+    broken	demo/bad	gone
+    folder	demo/short	read
+    file	demo/short/file	0
+
+A line is KIND, PATH and DETAIL, with a tab between them, and lines are sorted by PATH. PATH and
+DETAIL are quoted as in the list. With `-0`, each of the three ends in a NUL, and none is quoted. A
+path gets the first row that fits it.
+
+| KIND | The path | DETAIL |
+|-|-|-|
+| `folder` | is listed for a folder | `read`, or `failed` if reading it failed, or `limit` if the depth limit kept it from being read |
+| `file` | is listed for a regular file | its size in bytes |
+| `special` | is listed for a pipe, socket or device | `-` |
+| `link` | is listed for a link that isn't followed | the link's text |
+| `same` | leads to what's listed by another path | that listed path |
+| `broken` | is reported as a broken link | the link's text |
+| `cycle` | is reported as a link cycle | the link's text |
+| `unreadable` | is reported with `can't read` | `-` |
+
+- A link that closes a loop is `same`, like any other name.
+- A folder that's listed at the depth limit but read by another path is `read`, or `failed`. A path
+  that's found only by going through a folder again, with more depth to spare, has a line only if it's
+  listed.
+- Where a listed path stands for both a link and what it leads to, its line is for what it leads to.
+  Any other name of that link is then `link`.
+- A name that was taken for another, when an inode changed hands, is `unreadable`, with a `can't read`
+  and exit 1, or has no line if it's gone. A link whose text can't be read is `unreadable` too.
+- If a file is written during the walk, its size is one of those that were seen.
+
+Otherwise the report and the exit codes are the same as without `-m`.
+
+**To restore a `same` line,** look up DETAIL's own line, which is never `same`. Don't copy anything,
+but give what was restored at DETAIL another name:
+- If DETAIL is a `folder`, make PATH a symbolic link to it, as with `ln -sr DETAIL PATH`.
+- Otherwise make PATH a hard link to it, as with `ln -P DETAIL PATH`. Under `-L`, PATH may have been
+  a symbolic link, which the manifest doesn't tell apart.
+
+Starting folders that overlap can give one name two lines, as `./home` and `home`, or put lines below
+a link or a `same`. So make any missing parent folders, leave alone a PATH that's already there, and
+go in this order, which never writes through a link's own text:
+1. `folder`, `file`, `special`, and `same` for a folder. Take the paths with the fewest components
+   first, and among those the `same` lines last.
+2. `link`, `broken` and `cycle`.
+3. The other `same` lines. If DETAIL is a `link` whose place was taken, make a link with its text.
+
+`restore` in test/restore.py does this.
 
 ## What's proved, and what's tested
 The proofs are about runs that end, and that don't panic. They take the disk's word for devices and
@@ -87,8 +144,11 @@ line starts a walk, with the options that it gives, is only tested.
 | **The depth limit.** Each path begins with the names of a starting folder that you gave, and has no more names after those than the limit. | That a name from the disk isn't empty and has no slash is checked at run time. |
 | **No folder is read twice.** Readers are sent only folders that the visited set has claimed, and none twice. A reader lists only the folder that it was last sent, once, and after the open folder has shown that device and inode. | That the mailbox hands each reply to one reader, unchanged, is only tested. So is that the walk ends. |
 | **Nothing that's found is dropped.** Every starting folder, and every name and problem that a reader hands in, is considered for the list or goes in the report. The walk isn't finished until each folder found with depth to spare has been given out. | That the walk is finished before anything is printed is checked at run time. That a reader hands in every name that isn't skipped, and that a folder reached again with more depth left gets that depth, are only tested. |
-| **What's printed** is the walk's list, whole and in order, and a line for each thing in its report, unless output is lost. | Finding the loops, and the report's order and wording, are only tested. |
+| **What's printed** is the walk's list, or with `-m` its manifest, whole and in order, and a line for each thing in its report, unless output is lost. | Finding the loops, and the report's order and wording, are only tested. |
 | **Quoting** leaves no ASCII control character in a path, and can be undone, so different paths never get the same line. | That `-0` turns it off is only tested. |
+| **One line each.** The manifest is sorted, and has no path twice. It has every path of the list, and none of them as `same`. Every start and name that was noted for it has a line, unless it was looked at again. | That every start and name is noted, and that only one that's gone loses its line, are only tested. So are each line's kind and detail, and that they're the same under any schedule. |
+| **A `same` line** names a listed path, which isn't `same`. Both were seen with the device and inode that the listed path's line is for. | That it's withdrawn if the inode has changed hands is only tested. |
+| **No name can add a line or a field** to the manifest: without `-0`, each line has two tabs and one newline. | The fields' order, and `-0`, are only tested. |
 | **The exit code** after a walk is 3 if a write failed, or else 1 if the report has a `can't read`, or else 0. | That each failure on the disk becomes a `can't read` is only tested, as are 2 and 141. |
 
 Patterns are only tested too. The tests:
@@ -102,4 +162,7 @@ Patterns are only tested too. The tests:
 - Save, move or write files before a drawn call on the disk, and look for names that go missing.
 - Pass an inode between files, folders and links before each call on the disk, and fail the second
   look at a name whose inode was passed on.
+- Compare the manifest with a model of its table, on those tangles and schedules, and check its lines
+  while the tree changes, a call on the disk fails or a link's text is refused.
 - Run the built program on real trees, with 1 to 255 readers.
+- Check manifests of drawn trees against the real disk, and restore them.

@@ -190,11 +190,15 @@ test "whatever takes over whatever's inode, no name that stays is left out silen
 }
 
 // Passes an inode on before one call on the disk, and counts the calls that fail from there.
-fn run_with_inode_passed(operation: Int, failing_calls: List<Int>) -> CommandResult {
+fn run_with_inode_passed(
+  operation: Int,
+  failing_calls: List<Int>,
+  arguments: Text = "r",
+) -> CommandResult {
   files = ["r/a/first", "r/b/c/second"].map(path => (path, "".bytes))
   var result = CommandResult {}
   scenarios.run(main.main, autostart: false, files: files, () => {
-    result = run_with_change("r", operation, () => {
+    result = run_with_change(arguments, operation, () => {
       pass_inode("r/a/first", "r/b/c/second")
       scenarios.main_host().edit_disk(disk => { disk.failing_calls = failing_calls })
     }).0
@@ -292,6 +296,64 @@ test "in a manifest, no name of the old file is the same as the new one" with sc
   )
 
   expect not results.any(result => result.stdout.contains("\tr/a/new\n"))
+}
+
+test "in a manifest, whatever takes over whatever's inode, neither is `same`" with scenarios {
+  (from, to) = each(("r/a/x", "r/b/c/y"), ("r/b/y", "r/a/x"))
+  (old_kind, new_kind) = (each(Kind.all), each(Kind.all))
+  is_from_removed = each(false, true)
+  results = results_with_change(
+    () => {
+      make_folders(["r", "r/a", "r/b", "r/b/c"])
+      make(from, old_kind)
+      make(to, new_kind)
+    },
+    () => {
+      move(to, "aside")
+      free_inode(from, old_kind)
+      if is_from_removed { move(from, "removed") }
+      make(to, new_kind)
+    },
+    "-m -j 1 r",
+  )
+
+  for result in results {
+    lines = lines_by_path(result)
+    expect lines.all((_, line) => line.0 != "same")
+    expect lines.has(from) or is_from_removed
+    expect lines[to].0 == new_kind.name or (lines[to].0 == "unreadable" and result.exit_code == 1)
+  }
+}
+
+test "in a manifest, a file that grows between two of its names is still one file" with scenarios {
+  results = results_with_change(
+    () => {
+      make_folders(["r", "r/a"])
+      make("r/x", :file)
+      hard_link("r/a/y", "r/x")
+    },
+    () => write("r/x"),
+    "-m r",
+  )
+
+  rest = "folder r read; folder r/a read; same r/a/y r/x"
+  expect results == [printed("{rest}; file r/x 3"), printed("{rest}; file r/x 0")]
+}
+
+test "in a manifest, a name whose second look fails is reported once" with scenarios {
+  between_the_names = List
+      .filled_by(30, at => at + 1)
+      .first_where(at => run_with_inode_passed(at, [], "-m r").exit_code == 1)
+    else panic("no inode was passed in time")
+  results = List.filled_by(30, call => run_with_inode_passed(between_the_names, [call], "-m r"))
+  failure = printed(
+    "folder r read; folder r/a read; file r/a/first 0; folder r/b read; folder r/b/c read; "
+      + "unreadable r/b/c/second -",
+    "can't read: r/b/c/second: {system.FsError.other}\n",
+    1,
+  )
+
+  expect results.filter(result => result != results[29]).last_items(2) == [failure, failure]
 }
 
 table File | path: Str {

@@ -1,10 +1,12 @@
 # Notes
 
 ## Open questions
-- Should the plain list look again at every name of an inode that changed hands? It misses a name
-  that had already lost to a better one when the change was noticed. If that name now holds a new
-  file, the list leaves it out with no report. `-m` has to give it a line, so there it's `unreadable`,
-  with a `can't read` and exit 1. The list was left as it is, since nothing may change without `-m`.
+- What should `--trim` do when two starting folders have the same last name, as in `-t a/home b/home`?
+  Trimming both would print `home` twice, or hide one folder behind the other, against rules 2, 7, 10
+  and 11. So those starts keep their whole paths, with no message, and the rest are trimmed. Refusing
+  the command line would keep the rules too.
+- Should `-t . ../old/home` keep `../old/home` whole? It prints `./home` and `home`, as the ticket
+  says. Those are two paths, so no rule is broken, but a restore puts them in one place.
 
 ## Rules that must always hold
 1. No file or folder is listed twice, however many names it has.
@@ -30,10 +32,13 @@
     readers are scheduled.
 13. `-m` changes the report and the exit code only by a `can't read` for an `unreadable` line. Without
     `-m`, the manifest costs no call on the disk and no memory.
+14. Trimming only takes whole names off the front of a path, and never its last one. The rules above
+    hold with it too, and 3, 6 and the patterns go by whole paths.
+15. Without `--trim`, trimming costs no time and no memory.
 
 ## Other rules
-- Components are the names in the whole path as it's printed, including those of the starting folder,
-  and `.` and `..` are names too. Depth is counted from the starting folder, which is at depth 0.
+- Components are the names in the whole path before any trimming, including those of the starting
+  folder, and `.` and `..` are names too. Depth is counted from the starting folder, which is at depth 0.
 - A starting folder is followed if it's a link, even without `--follow`, and is never skipped. If
   it's a file, it's listed. Its doubled and trailing slashes are dropped.
 - With a depth limit, each starting folder gets its whole depth. If a folder's shortest path comes
@@ -43,6 +48,9 @@
   lists `r/lib` and `r/lib-old/x`.
 - A name that's removed during the walk may be left out with no report. A folder that's removed or
   replaced after it was found, and before it's read, is listed and reported as unreadable.
+- A file that's made after its folder was read belongs to the next walk. So the list doesn't look again
+  at a name that had lost to a better one before its inode changed hands. The manifest has to give that
+  name a line, so there it's `unreadable`.
 - If an inode's change time differs between two of its names, both are looked at again after the
   walk. The one that isn't listed is reported as unreadable, unless it's gone or they still lead to
   one object. If the disk shows the same change time for two files, they're taken for one.
@@ -62,3 +70,11 @@
   and then the object that was found later.
 - A link that's removed just before its text is read is `unreadable`. So is a followed link that's
   still there when its target has gone and the target's inode has changed hands.
+- For `--trim`, an absolute path never begins with a relative starting folder, or the reverse, and `./a`
+  doesn't begin with `a`.
+- If trimmed starting folders share a last name but not an object, and just one of them is in the list,
+  that one is trimmed and the others stay whole. A missing one shares an object with no other.
+- Starting folders with the same last name and the same object are trimmed to one path, and share its
+  lines. They stay whole if two paths of the list would become one, as a link and its target can.
+- A starting folder also stays whole if its last name is the first name of one that stays whole for a
+  clash. So it does if a start below it would be trimmed to a path at or below one that ends in `.` or `..`.

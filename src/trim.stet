@@ -1,14 +1,84 @@
 // Takes the way to a starting folder off the front of its paths.
+//
+// Trimming `a/home` and `b/home` would give two folders one path. Starts that clash like that keep
+// their whole paths. Only the starts and the list decide it, so the manifest agrees with the list.
+import ./visited { ObjectId }
 
-pub type Trim { starts: Set<List<u8>> }
+// A starting folder, with no doubled or trailing slash, and what it led to, if anything.
+pub data Start { path: List<u8>, object: ObjectId? }
 
-// `starts` are as the walk spells them, with no doubled or trailing slash.
-pub fn Trim.new(starts: [List<u8>]) -> Trim { Trim { starts: Set.of(starts) } }
+pub type Trim { starts: Set<List<u8>>, kept_whole: Set<List<u8>> = Set() }
+
+// `list` is the walk's list, which is sorted and has no path twice.
+pub fn Trim.new(starts: [Start], list: [List<u8>]) -> Trim {
+  var trim = Trim { starts: Set.of(starts.map(start => start.path)) }
+  var by_name = Map<List<u8>, List<Start>>()  // the starts that count, by their last names
+  var taken = List<List<u8>>()                // names that no path may be trimmed to
+  for start in starts {
+    if trim.start_of(start.path) == start.path and has_own_name(start.path) {
+      by_name.get_or_insert(last_name(start.path), []).push(start)
+    }
+
+    // With `o/zone`, the start `o/zone/etc/.` would run into the start `zone/etc/.`.
+    short = trim.apply(start.path)
+    if short != start.path and trim.start_of(short) is some(other) and not has_own_name(other) {
+      taken.push(first_name(short))
+    }
+  }
+
+  for _, namesakes in by_name {
+    for start in giving_way(namesakes, list) { trim.keep_whole(start, edit taken) }
+  }
+
+  loop {
+    while taken.pop() is some(name) {
+      for start in by_name.swap_remove(name) else [] { trim.keep_whole(start, edit taken) }
+    }
+
+    // Two spellings of one folder can still list two objects by one name: a link and its target.
+    trimmed = trim.apply_to_list(list)
+    for i in 1..trimmed.size {
+      if trimmed[i - 1] == trimmed[i] { taken.push(first_name(trimmed[i])) }
+    }
+
+    if taken.is_empty() { return trim }
+  }
+}
+
+// A path that stays whole may begin with the last name of yet another start.
+fn Trim.keep_whole(edit self, start: Start, edit taken: List<List<u8>>) {
+  @kept_whole.add(start.path)
+  taken.push(first_name(start.path))
+}
+
+// Of some starts with the same last name, returns those that can't be trimmed to it. The name goes
+// to one object or to none, and a start that's in the list comes before one that isn't.
+fn giving_way(namesakes: [Start], list: [List<u8>]) -> List<Start> {
+  listed = namesakes.filter(start => {
+    list.get(list.partition_point(path => path < start.path)) == start.path
+  })
+
+  contenders = if listed.is_empty() { namesakes } else { listed[..] }
+  first = contenders[0]
+  if not contenders.all(start => start.is_same_as(first)) { return namesakes }
+  namesakes.filter(start => not start.is_same_as(first))
+}
+
+fn Start.is_same_as(self, other: Start) -> Bool {
+  @path == other.path or (@object is not none and @object == other.object)
+}
+
+// Returns the trimmed paths, sorted bytewise.
+pub fn Trim.apply_to_list(self, list: [List<u8>]) -> List<List<u8>> {
+  var trimmed = list.map(path => copy @apply(path))
+  trimmed.sort()
+  trimmed
+}
 
 // Returns the path from the last name of its starting folder on.
 pub fn Trim.apply(self, path: [u8]) -> [u8] {
   start = @start_of(path) else return path
-  if not has_own_name(start) { return path }
+  if not has_own_name(start) or @kept_whole.has(start) { return path }
   path[last_name_at(start)..]
 }
 
@@ -26,8 +96,13 @@ fn last_name_at(path: [u8]) -> Size {
   if path.find_last('/') is some(slash) { slash + 1 } else { 0 }
 }
 
+fn last_name(path: [u8]) -> [u8] { path[last_name_at(path)..] }
+
+// This is empty for an absolute path, which no trimmed path can run into.
+fn first_name(path: [u8]) -> [u8] { path.cut('/').0 }
+
 // Returns false for `/`, and for a path that ends in `.` or `..`.
 fn has_own_name(start: [u8]) -> Bool {
-  name = start[last_name_at(start)..]
+  name = last_name(start)
   not name.is_empty() and name != ".".bytes and name != "..".bytes
 }

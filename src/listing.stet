@@ -13,6 +13,10 @@ pub type Target =
   | folder(id: ObjectId, changed: FileTime, real_path: List<u8>?)  // only a link has a real path
   | problem(Problem)
 
+pub fn Target.object(self) -> ObjectId? {
+  if self is :file(id, _, _) | :folder(id, _, _) { id } else { none }
+}
+
 // Only the manifest needs this. It's kept behind a pointer, so that it makes no entry larger.
 pub type FileKind =
   | regular(size: Int)

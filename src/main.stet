@@ -15,6 +15,7 @@ import ./reader { Reader }
 import ./registry { Finding, Outcome, Registry }
 import ./route { Route, names }
 import ./skip { Skip }
+import ./trim { Start }
 import ./walk { ReaderCount }
 
 // Lists each file and folder once, by its shortest path, and reports loops and broken links.
@@ -26,6 +27,7 @@ data Options {
   readers: ReaderCount?,  // read N folders at once (default: one for each core)
   null: Bool,             // end each path or field with a NUL byte, and quote none
   manifest: Bool,         // print every name with its kind and a detail, in place of the list
+  trim: Bool,             // print each path from the last name of its starting folder on
 }
 
 type Folders = List<cli.File> where it.size > 0
@@ -38,7 +40,8 @@ Options is cli.Cli {
   skip as "-s --skip PATTERN",
   readers as "-j --readers N",
   null as "-0 --null",
-  manifest as "-m --manifest"
+  manifest as "-m --manifest",
+  trim as "-t --trim"
 }
 
 // A folder is only read for the job that its reader was last given, and only once for that job.
@@ -76,6 +79,7 @@ fn walk_folders(options: Options, skip: Skip) -> Outcome {
   }
 
   claim if succeeds { (result.manifest is not none) == options.manifest }
+  claim if succeeds { (result.trim is not none) == options.trim }
 
   // No path has more names after those of its starting folder than the user's limit.
   claim if succeeds and options.max_depth is some(limit) {
@@ -87,13 +91,19 @@ fn walk_folders(options: Options, skip: Skip) -> Outcome {
   }
 
   var registry = Registry.new(options.max_depth, skip, options.manifest)
+  var starts = List<Start>()  // only for trimming
   for folder in options.folders {
     invariant every Registry.start_at(_, started, target) returned _ {
       registry.has_noted(started, target)
     }
 
     route = Route.start(system.raw_name_bytes(folder.text()))
-    registry.start_at(route, reader.look_up_start(route.path, options.manifest))
+    found = reader.look_up_start(route.path, options.manifest)
+    if options.trim {
+      starts.push(Start { path: route.path, object: found.object() })
+    }
+
+    registry.start_at(route, found)
   }
 
   disk = Reader { follows_links: options.follow, skip, tells_kinds: options.manifest }
@@ -110,6 +120,7 @@ fn walk_folders(options: Options, skip: Skip) -> Outcome {
   outcome.add_findings(reported)
   prove every Registry.start_at(_, route, target) returned _ { outcome.has_noted(route, target) }
   outcome.settle_manifest(reported, doubt => disk.judge(doubt))
+  if options.trim { outcome.plan_trim(starts) }
   outcome
 }
 
@@ -168,11 +179,21 @@ spec fn has_gap(outcome: Outcome) -> Bool {
 fn main() -> u8 {
   // The list or the manifest, and the report, are the walk's, and each is printed once.
   claim before print_paths(paths, _) {
-    last walk_folders returned outcome and outcome.manifest is none and paths == outcome.paths
+    last walk_folders returned outcome
+      and outcome.manifest is none
+      and paths
+        == if outcome.trim is some(trim) {
+          trim.apply_to_list(outcome.paths)
+        } else {
+          outcome.paths
+        }
   }
 
   claim before print_manifest(lines, _) {
-    last walk_folders returned outcome and outcome.manifest is some(made) and lines == made.lines()
+    last walk_folders returned outcome
+      and outcome.manifest is some(made)
+      and lines
+        == if outcome.trim is some(trim) { made.trimmed(trim).lines() } else { made.lines() }
   }
 
   claim before print_report(findings) {
@@ -202,7 +223,11 @@ fn main() -> u8 {
   outcome = walk_folders(options, skip)
   {
     match outcome.manifest {
+      some(made) if outcome.trim is some(trim) =>
+        print_manifest(made.trimmed(trim).lines(), options.null)
       some(made) => print_manifest(made.lines(), options.null)
+      none if outcome.trim is some(trim) =>
+        print_paths(trim.apply_to_list(outcome.paths), options.null)
       none => print_paths(outcome.paths, options.null)
     }
   } catch e {

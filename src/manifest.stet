@@ -3,6 +3,7 @@ import ./doubts { Doubt, Verdict }
 import ./listing { Problem, Target }
 import ./registry { Finding }
 import ./sightings { Reading, Sightings }
+import ./trim { Trim }
 import ./visited { ObjectId, Visited }
 
 pub type Row =
@@ -180,6 +181,23 @@ pub fn Manifest.findings(self) -> List<Finding> {
 
 fn finding_for(path: [u8], row: Row) -> Finding? {
   if row is :unreadable(problem) { Finding { path, problem } } else { none }
+}
+
+// Returns the manifest by trimmed paths. Two spellings of one starting folder then share their
+// lines, as if it had been spelled one way.
+pub fn Manifest.trimmed(self, trim: Trim) -> Manifest {
+  var listed = Map<List<u8>, Listed>(), others = Map<List<u8>, Row>()
+  for path, line in @listed { listed[trim.apply(path)] = line }
+  for path, row in @others {
+    short = trim.apply(path)
+    if listed.has(short) or (others.get(short) is some(kept) and rank(kept) < rank(row)) {
+      continue
+    }
+
+    others[short] = if row is :same(listed_as) { :same(trim.apply(listed_as)) } else { row }
+  }
+
+  Manifest { listed, others, doubts: [] }
 }
 
 // Returns the lines, sorted bytewise by path.

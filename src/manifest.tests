@@ -6,7 +6,7 @@ import server/scenarios { CommandResult, run_command }
 import ./main
 
 // Runs a test's commands on a machine that has these files, with these contents.
-fn with_tree(files: [(Str, Str)], scene: fn()) {
+pub fn with_tree(files: [(Str, Str)], scene: fn()) {
   contents = files.map(file => (file.0, file.1.bytes))
   scenarios.run(main.main, autostart: false, files: contents, scene)
 }

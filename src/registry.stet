@@ -10,6 +10,7 @@ import ./manifest { Manifest }
 import ./route { Route, join }
 import ./sightings { Sightings }
 import ./skip { Skip }
+import ./trim { Start, Trim }
 import ./visited { ObjectId, Visited, is_within }
 
 pub data Finding { path: List<u8>, problem: Problem }
@@ -20,6 +21,7 @@ pub type Outcome {
   pub readonly findings: List<Finding>,
   pub readonly doubts: List<Doubt>,          // for the caller to look at again
   pub readonly manifest: Manifest?,          // if the registry was asked for one
+  pub readonly trim: Trim? = none,           // how to print the paths, if not whole
   pub readonly visited: ProofOnly<Visited>,  // as it was at the end
 }
   // The list has each object's best path and no others, in order.
@@ -75,6 +77,9 @@ pub fn Outcome.settle_manifest(edit self, reported: [Finding], judge: fn(Doubt) 
   more = made.findings().filter(finding => not known.has(finding))
   @add_findings(more)
 }
+
+// Decides how the list and the manifest are to be trimmed. Their own paths stay whole.
+pub fn Outcome.plan_trim(edit self, starts: [Start]) { @trim = Trim.new(starts, @paths) }
 
 fn in_order(findings: [Finding]) -> List<Finding> {
   claim every finding in findings { result.has(finding) }

@@ -1,3 +1,6 @@
+import server/scenarios { CommandResult, run_command }
+import ./manifest { hard_link, link, printed, with_tree }
+
 fn trimmed(starts: [Str], path: Str) -> Text {
   missing = starts.map(start => Start { path: start.bytes, object: none })
   Trim.new(missing, []).apply(path).utf8_lossy()
@@ -70,4 +73,97 @@ test "no start is trimmed into one that stays whole" {
   expect printed_starts([("o/z", 1), ("z/e/.", 2)], "o/z z/e/.") == "z z/e/."
   expect printed_starts([("o/z", 1), ("z/e/.", 2), ("o/z/e/.", 3)], "o/z o/z/e z/e/.")
     == "o/z z/e/. o/z/e/."
+}
+
+// The tests from here on run the real main on a simulated machine.
+fn with_snapshot(scene: fn()) {
+  files = [
+    ("snap/monday/home/note", "hello"),
+    ("snap/monday/home/data/photo", ""),
+    ("snap/monday/home/cache/x", "1"),
+    ("zone/etc/hosts", "ab"),
+  ]
+
+  with_tree(files, scene)
+}
+
+test "the list is trimmed, and then sorted" with scenarios {
+  with_snapshot(() => {
+    expect run_command("-t snap/monday/home/ zone//etc") == printed(
+      "etc; etc/hosts; home; home/cache; home/cache/x; home/data; home/data/photo; home/note"
+    )
+
+    expect run_command("-t -d 1 snap/monday/home/data snap/monday/home")
+      == printed("home; home/cache; home/data; home/data/photo; home/note")
+    expect run_command("-t zone/etc/. snap/monday/home/note")
+      == printed("note; zone/etc/.; zone/etc/./hosts")
+  })
+}
+
+test "patterns, and the choice of each object's path, go by whole paths" with scenarios {
+  with_snapshot(() => {
+    expect run_command("-t -0 -s snap/monday/home/cache -s home/data snap/monday/home")
+      == CommandResult { stdout: "home\0home/data\0home/data/photo\0home/note\0" }
+    expect run_command("-t -m -s cache ./snap/monday/home snap/monday/home/note") == printed(
+      "folder home read; folder home/data read; file home/data/photo 0; same home/note note; "
+        + "file note 5"
+    )
+
+    hard_link("zone/etc/note", "snap/monday/home/note")
+    expect run_command("-t snap/monday/home/note zone/etc") == printed("etc; etc/hosts; etc/note")
+  })
+}
+
+test "the manifest is trimmed, but not the report" with scenarios {
+  with_snapshot(() => {
+    expect run_command("--trim -m -d 1 snap/monday/home") == printed(
+      "folder home read; folder home/cache limit; folder home/data limit; file home/note 5"
+    )
+
+    expect run_command("-t -m snap/gone zone/etc") == printed(
+      "folder etc read; file etc/hosts 2; unreadable gone -",
+      "can't read: snap/gone: no such file or folder\n",
+      1,
+    )
+  })
+}
+
+test "a path is quoted as it stands after trimming" with scenarios {
+  with_tree([("snap/\"q/a", "1"), ("t\tb/plain/c", "22")], () => {
+    expect run_command("-t 'snap/\"q' 't\tb/plain'") == printed(`"\"q"; "\"q/a"; plain; plain/c`)
+  })
+}
+
+test "a same line's detail is trimmed, but never a link's text" with scenarios {
+  with_tree([("snap/site/releases/v2/app", "1")], () => {
+    link("snap/site/current", "releases/v2")
+    link("snap/site/bad", "snap/site/gone")
+    expect run_command("-t -m snap/site") == printed(
+      "folder site read; link site/bad snap/site/gone; link site/current releases/v2; "
+        + "folder site/releases read; folder site/releases/v2 read; file site/releases/v2/app 1"
+    )
+
+    expect run_command("-t -m -L snap/site") == printed(
+      "folder site read; broken site/bad snap/site/gone; folder site/current read; "
+        + "file site/current/app 1; folder site/releases read; same site/releases/v2 site/current",
+      "broken link: snap/site/bad -> snap/site/gone\n",
+    )
+  })
+}
+
+test "folders with one last name are never merged, and spellings of one folder are" with scenarios {
+  with_tree([("a/home/x", "1"), ("b/home/x", "22"), ("zone/etc", "")], () => {
+    expect run_command("-t a/home b/home zone/etc")
+      == printed("a/home; a/home/x; b/home; b/home/x; etc")
+    expect run_command("-t -m a/home b/home") == run_command("-m a/home b/home")
+    expect run_command("-t -m gone/home a/home") == printed(
+      "unreadable gone/home -; folder home read; file home/x 1",
+      "can't read: gone/home: no such file or folder\n",
+      1,
+    )
+
+    link("latest", "a")
+    expect run_command("-t -m latest/home ./a/home a/home latest/home/x")
+      == printed("folder home read; file home/x 1")
+  })
 }

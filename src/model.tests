@@ -313,8 +313,10 @@ pub fn Run.patterns(self) -> List<Text> {
   patterns
 }
 
-fn Run.arguments(self) -> Text {
-  var words = @starts().map(start => start.0) + ["-j {@readers}"]
+fn Run.arguments(self) -> Text { "{@starts().map(start => start.0).join(" ")} {@options()}" }
+
+pub fn Run.options(self) -> Text {
+  var words: List<Text> = ["-j {@readers}"]
   if @follows { words.push("-L") }
   if @limit is some(limit) { words.push("-d {limit}") }
   for pattern in @patterns() { words.push("-s '{pattern}'") }
@@ -322,7 +324,7 @@ fn Run.arguments(self) -> Text {
 }
 
 // Runs a test's commands on a machine that has this tangle. Each file holds its own path.
-fn Run.with_tangle(self, scene: fn()) {
+pub fn Run.with_tangle(self, scene: fn()) {
   scenarios.run(
     main.main,
     autostart: false,

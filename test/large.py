@@ -61,3 +61,15 @@ assert [path for kind, path, _ in lines if kind != "same"] == expected
 others = {path: detail for kind, path, detail in lines if kind == "same"}
 assert len(others) == 10000 and set(others.values()) <= set(expected)
 assert all(os.path.samefile(path, detail) for path, detail in others.items())
+
+# Trimmed, they're the same from wherever the tangle is reached.
+for options, whole in [([], done), (["-m"], with_manifest)]:
+    command = [os.environ["PROGRAM"], "-t", *options, "-L", os.path.abspath("top")]
+    trimmed = subprocess.run(command, capture_output=True, text=True, timeout=100, check=True)
+    assert trimmed.stdout == whole.stdout
+
+# Many starts, each of which stays whole only because the one before it does.
+starts = ["other/n0"] + [f"n{i + 1}/n{i}" for i in range(30000)]
+command = [os.environ["PROGRAM"], "-t", "-m", *starts, "snap/free"]
+trimmed = subprocess.run(command, capture_output=True, text=True, timeout=100)
+assert trimmed.stdout.splitlines() == [f"unreadable\t{path}\t-" for path in sorted(starts + ["free"])]

@@ -112,6 +112,7 @@ def check_tree(rng):
     os.chdir("exact")
     assert manifest("r") == lines
     os.chdir("..")
+    assert manifest("-t", "exact/r") == lines
 
     starts = [b"r"] + [rng.choice([b"", b"./"]) + path for path in rng.sample(paths, rng.randrange(4))]
     options = rng.choice([[], ["-L"]]) + rng.choice([[], ["-d", str(rng.randrange(4))]])

@@ -186,6 +186,24 @@ fn finding_for(path: [u8], row: Row) -> Finding? {
 // Returns the manifest by trimmed paths. Two spellings of one starting folder then share their
 // lines, as if it had been spelled one way.
 pub fn Manifest.trimmed(self, trim: Trim) -> Manifest {
+  proved require trim.keeps_apart(@listed.keys())
+
+  // Each listed path keeps its own line, so a `same` line still names its object.
+  claim every path, line in @listed { result.listed.get(trim.apply(path)) == line }
+  claim every short, row in result.others {
+    any path, whole in @others {
+      trim.apply(path) == short and match whole {
+        :same(listed_as) => row is :same(named) and named == trim.apply(listed_as)
+        else => row == whole
+      }
+    }
+  }
+
+  // No other path is left without a line.
+  claim every path, _ in @others {
+    result.listed.has(trim.apply(path)) or result.others.has(trim.apply(path))
+  }
+
   var listed = Map<List<u8>, Listed>(), others = Map<List<u8>, Row>()
   for path, line in @listed { listed[trim.apply(path)] = line }
   for path, row in @others {

@@ -42,6 +42,9 @@ pub type Outcome {
       and every path, _ in made.listed { @paths.has(path) }
   }
 
+  // Nor is any path in the trimmed list twice.
+  claim if @trim is some(planned) { planned.keeps_apart(@paths) }
+
 // Returns true if what a route leads to was considered for the list, or else is in the report.
 pub spec fn Outcome.has_noted(self, route: Route, target: Target) -> Bool {
   match target {
@@ -54,7 +57,7 @@ pub fn Outcome.add_findings(edit self, more: [Finding]) {
   claim every finding in old @findings { @findings.has(finding) }
   claim every finding in more { @findings.has(finding) }
   claim @paths == old @paths and identical(@visited, old @visited)
-  claim identical(@manifest, old @manifest)
+  claim identical(@manifest, old @manifest) and identical(@trim, old @trim)
 
   @findings = in_order(@findings + more)
 }
@@ -63,7 +66,7 @@ pub fn Outcome.add_findings(edit self, more: [Finding]) {
 pub fn Outcome.settle_manifest(edit self, reported: [Finding], judge: fn(Doubt) -> Verdict) {
   claim every finding in old @findings { @findings.has(finding) }
   claim @paths == old @paths and identical(@visited, old @visited)
-  claim (@manifest is none) == (old @manifest is none)
+  claim (@manifest is none) == (old @manifest is none) and identical(@trim, old @trim)
   claim if @manifest is none { @findings == old @findings }
 
   // Each `unreadable` line has its reason in the report.
@@ -305,7 +308,7 @@ pub fn Registry.outcome(self) -> Outcome {
 
   claim every finding in @findings { result.findings.has(finding) }
   claim identical(result.visited, @visited)
-  claim (result.manifest is none) == (@sightings is none)
+  claim (result.manifest is none) == (@sightings is none) and result.trim is none
 
   Outcome {
     paths: @visited.paths(),

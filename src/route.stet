@@ -73,7 +73,7 @@ pub fn Route.beats(self, other: Route) -> Bool {
   @components < other.components or (@components == other.components and @path < other.path)
 }
 
-proof fn names_join(left: [u8], right: [u8]) {
+pub proof fn names_join(left: [u8], right: [u8]) {
   claim names(left + ['/'] + right) == names(left) + names(right)
 
   // A slash ends one part and begins the next, so neither side's names are changed by the other.

@@ -2,6 +2,7 @@
 //
 // Trimming `a/home` and `b/home` would give two folders one path. Starts that clash like that keep
 // their whole paths. Only the starts and the list decide it, so the manifest agrees with the list.
+import ./route { names, names_join }
 import ./visited { ObjectId }
 
 // A starting folder, with no doubled or trailing slash, and what it led to, if anything.
@@ -9,8 +10,11 @@ pub data Start { path: List<u8>, object: ObjectId? }
 
 pub type Trim { starts: Set<List<u8>>, kept_whole: Set<List<u8>> = Set() }
 
-// `list` is the walk's list, which is sorted and has no path twice.
+// `list` is the walk's list.
 pub fn Trim.new(starts: [Start], list: [List<u8>]) -> Trim {
+  proved require every i in 1..list.size { list[i - 1] < list[i] }
+  claim result.keeps_apart(list)
+
   var trim = Trim { starts: Set.of(starts.map(start => start.path)) }
   var by_name = Map<List<u8>, List<Start>>()  // the starts that count, by their last names
   var taken = List<List<u8>>()                // names that no path may be trimmed to
@@ -36,12 +40,34 @@ pub fn Trim.new(starts: [Start], list: [List<u8>]) -> Trim {
     }
 
     // Two spellings of one folder can still list two objects by one name: a link and its target.
-    trimmed = trim.apply_to_list(list)
-    for i in 1..trimmed.size {
-      if trimmed[i - 1] == trimmed[i] { taken.push(first_name(trimmed[i])) }
-    }
+    repeats = trim.repeats(list)
+    if repeats.is_empty() { return trim }
+    for path in repeats { taken.push(first_name(path)) }
+  }
+}
 
-    if taken.is_empty() { return trim }
+// Returns the paths that the trimmed list would have twice.
+fn Trim.repeats(self, list: [List<u8>]) -> List<List<u8>> {
+  claim if result.is_empty() { @keeps_apart(list) }
+
+  var seen = Set<List<u8>>(), repeats = List<List<u8>>()
+  for at, path in list {
+    invariant every done in list[..at] { seen.has(@apply(done)) }
+    invariant if repeats.is_empty() { @keeps_apart(list[..at]) }
+
+    short = @apply(path)
+    if not seen.add(short) { repeats.push(short) }
+  }
+
+  repeats
+}
+
+// Returns true if no two paths of the list are trimmed to one.
+pub spec fn Trim.keeps_apart(self, list: [List<u8>]) -> Bool {
+  every one in list {
+    every other in list {
+      if @apply(one) == @apply(other) { one == other }
+    }
   }
 }
 
@@ -70,6 +96,9 @@ fn Start.is_same_as(self, other: Start) -> Bool {
 
 // Returns the trimmed paths, sorted bytewise.
 pub fn Trim.apply_to_list(self, list: [List<u8>]) -> List<List<u8>> {
+  claim is_permutation(result, list.map(path => copy @apply(path)))
+  claim every i in 1..result.size { result[i - 1] <= result[i] }
+
   var trimmed = list.map(path => copy @apply(path))
   trimmed.sort()
   trimmed
@@ -77,19 +106,48 @@ pub fn Trim.apply_to_list(self, list: [List<u8>]) -> List<List<u8>> {
 
 // Returns the path from the last name of its starting folder on.
 pub fn Trim.apply(self, path: [u8]) -> [u8] {
+  // Only whole names are taken off, from the front, and never the last one.
+  claim result.size <= path.size and result == path[path.size - result.size..]
+  claim names(path) == names(path[..path.size - result.size]) + names(result)
+  claim if not names(path).is_empty() { not names(result).is_empty() }
+
   start = @start_of(path) else return path
   if not has_own_name(start) or @kept_whole.has(start) { return path }
-  path[last_name_at(start)..]
+  cut = last_name_at(start)
+  proof if cut > 0 {
+    prove path == path[..cut - 1] + ['/'] + path[cut..]
+    prove path[..cut] == path[..cut - 1] + ['/'] + []
+    names_join(path[..cut - 1], path[cut..])
+    names_join(path[..cut - 1], [])
+  }
+
+  path[cut..]
 }
 
 // Returns the shortest starting folder that the path begins with, name for name.
 fn Trim.start_of(self, path: [u8]) -> [u8]? {
-  for end in 1..=path.size {
+  claim if result is some(start) { @starts.has(start) and begins_with(path, start) }
+  claim every other in @starts {
+    if begins_with(path, other) { result is some(start) and start.size <= other.size }
+  }
+
+  for at in 0..path.size {
+    invariant every other in @starts {
+      if begins_with(path, other) { other.size > at }
+    }
+
+    end = at + 1
     is_boundary = end == path.size or path[end] == '/' or (end == 1 and path[0] == '/')
     if is_boundary and @starts.has(path[..end]) { return path[..end] }
   }
 
   none
+}
+
+spec fn begins_with(path: [u8], start: [u8]) -> Bool {
+  not start.is_empty()
+    and start.is_prefix_of(path)
+    and (start.size == path.size or path[start.size] == '/' or start == ['/'])
 }
 
 fn last_name_at(path: [u8]) -> Size {

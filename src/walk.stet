@@ -36,6 +36,7 @@ pub fn run(
 spec fn is_outcome_of(outcome: Outcome, registry: Registry) -> Bool {
   outcome.visited.max_depth == registry.visited.max_depth
     and (outcome.manifest is none) == (registry.sightings is none)
+    and outcome.trim is none
     and registry.visited.offers.is_prefix_of(outcome.visited.offers)
     and every finding in registry.findings { outcome.findings.has(finding) }
 }

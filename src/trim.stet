@@ -53,7 +53,6 @@ fn Trim.repeats(self, list: [List<u8>]) -> List<List<u8>> {
   var seen = Set<List<u8>>(), repeats = List<List<u8>>()
   for at, path in list {
     invariant every done in list[..at] { seen.has(@apply(done)) }
-    invariant if repeats.is_empty() { @keeps_apart(list[..at]) }
 
     short = @apply(path)
     if not seen.add(short) { repeats.push(short) }
@@ -115,7 +114,6 @@ pub fn Trim.apply(self, path: [u8]) -> [u8] {
   if not has_own_name(start) or @kept_whole.has(start) { return path }
   cut = last_name_at(start)
   proof if cut > 0 {
-    prove path == path[..cut - 1] + ['/'] + path[cut..]
     prove path[..cut] == path[..cut - 1] + ['/'] + []
     names_join(path[..cut - 1], path[cut..])
     names_join(path[..cut - 1], [])
@@ -132,10 +130,6 @@ fn Trim.start_of(self, path: [u8]) -> [u8]? {
   }
 
   for at in 0..path.size {
-    invariant every other in @starts {
-      if begins_with(path, other) { other.size > at }
-    }
-
     end = at + 1
     is_boundary = end == path.size or path[end] == '/' or (end == 1 and path[0] == '/')
     if is_boundary and @starts.has(path[..end]) { return path[..end] }

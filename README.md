@@ -14,6 +14,7 @@ disks. Several readers list folders in parallel, and the output is the same whic
 | `-j`, `--readers N` | Read N folders at once, from 1 to 255. The default is one for each core. |
 | `-0`, `--null` | End each path with a NUL byte, and quote none. Use this in scripts. |
 | `-m`, `--manifest` | Print [a manifest](#the-manifest), with every name and what it is, in place of the list. |
+| `-t`, `--trim` | Print each path [from the last name of its starting folder on](#trimming). |
 
     $ mkdir -p tmp/demo/a/b && cd tmp && touch demo/a/b/file demo/a/x.o
     $ ln -s a/b demo/short && ln -s .. demo/a/up && ln -s gone demo/bad
@@ -37,7 +38,7 @@ No path is printed twice. A link that's given as a starting folder is always fol
 stands for both the link and what it leads to.
 
 **A pattern** is a shell glob, with `**` and `{a,b}`. With no slash it's matched against each name,
-and otherwise against the whole path as it would be printed, as in `demo/a/*.o` or `**/a/*.o`. A
+and otherwise against the whole path as it's printed without `-t`, as in `demo/a/*.o` or `**/a/*.o`. A
 leading `./` is ignored, on both. A leading `/` isn't: `/a/b` is only for absolute paths, `a/b` only
 for relative ones, and `**/a/b` for either. A run of slashes counts as one, even if braces bring them
 together, as in `{a/,c}/b`. A pattern that ends in a slash is refused. A pattern skips paths and not
@@ -66,7 +67,8 @@ below a path that it matches. This shows under a depth limit, if `r/link` and `z
 | `can't read: PATH: REASON` | PATH, or what's below it, may be missing from the list. |
 
 If files are saved or moved during the walk, an inode can pass from one name to another. Only one of
-the two is listed, and the other gets a `can't read`, saying which path it was taken for.
+the two is listed, and the other gets a `can't read`, saying which path it was taken for. A file
+that's made after its folder was read belongs to the next walk.
 
 The exit code is 0 if the list is complete, whatever loops and broken links there are. It's 1 after a
 `can't read`, 2 for a wrong command line, and 3 if output was lost. If the list's reader goes away, as
@@ -75,6 +77,7 @@ limit on open files is too low to start the readers.
 
 The list is held in memory. On four cores, a million cached files took 1 to 3 s and 285 MB, or
 380 MB with a depth limit. Their manifest took 2 to 4 s and 580 MB, or 700 MB with a depth limit.
+Trimming added up to half a second, and nothing to the peak of memory.
 
 ## The manifest
 The list drops an object's other names. With `-m` there's one line for each path in the list, each
@@ -132,10 +135,34 @@ go in this order, which never writes through a link's own text:
 
 `restore` in test/restore.py does this.
 
+## Trimming
+With `-t`, each path is printed from the last name of its starting folder on, as a copy would name
+it. So the manifests of `snap/monday/home` and `snap/tuesday/home` can be compared.
+
+    $ ../out/treewalk --trim --skip '*.o' demo/a
+    a
+    a/b
+    a/b/file
+    a/up
+
+- It applies to the list, and in a manifest to PATH and to a `same` line's DETAIL. A link's text is
+  never changed, and the report keeps whole paths, so that what it names can be found.
+- Lines are sorted, and paths are quoted, as they stand after trimming.
+- If a path begins with several starting folders, name for name, the shortest of them counts.
+- Nothing is trimmed for a starting folder that's `/`, or whose last name is `.` or `..`. One that's a
+  file, or is missing, is trimmed like any other.
+- The walk is the same. Patterns, and the choice of each object's path, go by whole paths.
+
+**Starting folders that would clash keep their whole paths,** since no path may be printed twice and
+nothing may be left out. `-t a/home b/home zone/etc` prints `a/home`, `b/home` and `etc`, with what's
+below them, and gives no warning. Two spellings of one folder, as in `-t snap/home ./snap/home`, are
+both trimmed to `home` and share its lines. NOTES.md has the rarer cases.
+
 ## What's proved, and what's tested
 The proofs are about runs that end, and that don't panic. They take the disk's word for devices and
 inodes, and noticing that an inode has passed to another file is only tested. That a valid command
-line starts a walk, with the options that it gives, is only tested.
+line starts a walk, with the options that it gives, is only tested. Paths are whole, except in the rows
+on trimming.
 
 | What's proved | Where the proof stops |
 |-|-|
@@ -144,11 +171,14 @@ line starts a walk, with the options that it gives, is only tested.
 | **The depth limit.** Each path begins with the names of a starting folder that you gave, and has no more names after those than the limit. | That a name from the disk isn't empty and has no slash is checked at run time. |
 | **No folder is read twice.** Readers are sent only folders that the visited set has claimed, and none twice. A reader lists only the folder that it was last sent, once, and after the open folder has shown that device and inode. | That the mailbox hands each reply to one reader, unchanged, is only tested. So is that the walk ends. |
 | **Nothing that's found is dropped.** Every starting folder, and every name and problem that a reader hands in, is considered for the list or goes in the report. The walk isn't finished until each folder found with depth to spare has been given out. | That the walk is finished before anything is printed is checked at run time. That a reader hands in every name that isn't skipped, and that a folder reached again with more depth left gets that depth, are only tested. |
-| **What's printed** is the walk's list, or with `-m` its manifest, whole and in order, and a line for each thing in its report, unless output is lost. | Finding the loops, and the report's order and wording, are only tested. |
+| **What's printed** is the walk's list, or with `-m` its manifest, trimmed only with `-t`, complete and in order, and a line for each thing in its report, unless output is lost. | Finding the loops, and the report's order and wording, are only tested. |
 | **Quoting** leaves no ASCII control character in a path, and can be undone, so different paths never get the same line. | That `-0` turns it off is only tested. |
 | **One line each.** The manifest is sorted, and has no path twice. It has every path of the list, and none of them as `same`. Every start and name that was noted for it has a line, unless it was looked at again. | That every start and name is noted, and that only one that's gone loses its line, are only tested. So are each line's kind and detail, and that they're the same under any schedule. |
 | **A `same` line** names a listed path, which isn't `same`. Both were seen with the device and inode that the listed path's line is for. | That it's withdrawn if the inode has changed hands is only tested. |
 | **No name can add a line or a field** to the manifest: without `-0`, each line has two tabs and one newline. | The fields' order, and `-0`, are only tested. |
+| **Trimming** takes only whole names off the front of a path, and never its last one. | That it takes off the right number, and which starts stay whole, are only tested. |
+| **The trimmed list** is sorted, and has each path of the list, trimmed, and no others. | That no two become one is checked on every run, which keeps starts whole until it holds. |
+| **The trimmed manifest** is sorted, and has no path twice. Each listed path keeps its own line, every other path has a line, and a `same` line names the trimmed path of the one that it named before. No other detail changes. | That paths share a line only under two spellings of one start, and which line they get, are only tested. |
 | **The exit code** after a walk is 3 if a write failed, or else 1 if the report has a `can't read`, or else 0. | That each failure on the disk becomes a `can't read` is only tested, as are 2 and 141. |
 
 Patterns are only tested too. The tests:
@@ -164,5 +194,7 @@ Patterns are only tested too. The tests:
   look at a name whose inode was passed on.
 - Compare the manifest with a model of its table, on those tangles and schedules, and check its lines
   while the tree changes, a call on the disk fails or a link's text is refused.
+- Compare `-t` with trimming the output of a run without it, on those tangles, with starts that clash
+  or are spelled in several ways.
 - Run the built program on real trees, with 1 to 255 readers.
 - Check manifests of drawn trees against the real disk, and restore them.

@@ -77,7 +77,7 @@ limit on open files is too low to start the readers.
 
 The list is held in memory. On four cores, a million cached files took 1 to 3 s and 285 MB, or
 380 MB with a depth limit. Their manifest took 2 to 4 s and 580 MB, or 700 MB with a depth limit.
-Trimming added up to half a second, and nothing to the peak of memory.
+Trimming added about half a second, and nothing to the peak of memory.
 
 ## The manifest
 The list drops an object's other names. With `-m` there's one line for each path in the list, each

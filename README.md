@@ -159,26 +159,30 @@ below them, and gives no warning. Two spellings of one folder, as in `-t snap/ho
 both trimmed to `home` and share its lines. NOTES.md has the rarer cases.
 
 ## What's proved, and what's tested
-The proofs are about runs that end, and that don't panic. They take the disk's word for devices and
-inodes, and noticing that an inode has passed to another file is only tested. That a valid command
-line starts a walk, with the options that it gives, is only tested. Paths are whole, except in the rows
-on trimming.
+The proofs are about runs that end, and that don't panic. These limits apply to all of them:
+- They take the disk's word for devices and inodes. Noticing that an inode has passed to another name
+  during the walk is only tested, and it can miss a file that's being saved (see REVIEWS.md).
+- Two paths count as different if their bytes differ. So `home` and `./home` are two paths, though a
+  restore puts them in one place. Nothing is proved about restoring.
+- That a valid command line starts a walk with the options that it gives, `-0` included, is only tested.
+
+Unless a row mentions trimming, it's about paths as they are without `-t`.
 
 | What's proved | Where the proof stops |
 |-|-|
 | **One path each.** The list has one path for each object that was found within the depth limit, and no others. It's sorted, and has no path twice. | Working out which object a name leads to is only tested. |
-| **The shortest.** No other path that was found for the object within the limit has fewer names, or has as many and sorts before it. The names are counted in the path itself. | That the right paths are found, and the same ones under any schedule, is only tested. |
+| **The shortest.** No other path that was found for the object within the limit has fewer names, or has as many and sorts before it. | That the right paths are found, and the same ones under any schedule, is only tested. |
 | **The depth limit.** Each path begins with the names of a starting folder that you gave, and has no more names after those than the limit. | That a name from the disk isn't empty and has no slash is checked at run time. |
-| **No folder is read twice.** Readers are sent only folders that the visited set has claimed, and none twice. A reader lists only the folder that it was last sent, once, and after the open folder has shown that device and inode. | That the mailbox hands each reply to one reader, unchanged, is only tested. So is that the walk ends. |
-| **Nothing that's found is dropped.** Every starting folder, and every name and problem that a reader hands in, is considered for the list or goes in the report. The walk isn't finished until each folder found with depth to spare has been given out. | That the walk is finished before anything is printed is checked at run time. That a reader hands in every name that isn't skipped, and that a folder reached again with more depth left gets that depth, are only tested. |
-| **What's printed** is the walk's list, or with `-m` its manifest, trimmed only with `-t`, complete and in order, and a line for each thing in its report, unless output is lost. | Finding the loops, and the report's order and wording, are only tested. |
-| **Quoting** leaves no ASCII control character in a path, and can be undone, so different paths never get the same line. | That `-0` turns it off is only tested. |
-| **One line each.** The manifest is sorted, and has no path twice. It has every path of the list, and none of them as `same`. Every start and name that was noted for it has a line, unless it was looked at again. | That every start and name is noted, and that only one that's gone loses its line, are only tested. So are each line's kind and detail, and that they're the same under any schedule. |
-| **A `same` line** names a listed path, which isn't `same`. Both were seen with the device and inode that the listed path's line is for. | That it's withdrawn if the inode has changed hands is only tested. |
-| **No name can add a line or a field** to the manifest: without `-0`, each line has two tabs and one newline. | The fields' order, and `-0`, are only tested. |
-| **Trimming** takes only whole names off the front of a path, and never its last one. | That it takes off the right number, and which starts stay whole, are only tested. |
-| **The trimmed list** is sorted, and has each path of the list, trimmed, and no others. | That no two become one is checked on every run, which keeps starts whole until it holds. |
-| **The trimmed manifest** is sorted, and has no path twice. Each listed path keeps its own line, every other path has a line, and a `same` line names the trimmed path of the one that it named before. No other detail changes. | That paths share a line only under two spellings of one start, and which line they get, are only tested. |
+| **No folder is read twice.** No folder is given out to the readers twice. A reader lists only the folder that it was given, once, after checking its device and inode. | That each folder given out reaches just one reader, unchanged, is only tested. So is that the walk ends. |
+| **Nothing that's found is dropped.** Every starting folder, and every name and problem that a reader hands in, is considered for the list or goes in the report. The walk isn't finished until each folder found with depth to spare has been given to a reader. | That the walk is finished before anything is printed is checked at run time. That a reader hands in every name that isn't skipped, and that a folder reached again with more depth left gets that depth, are only tested. |
+| **What's printed** is the whole list in order, or with `-m` a line for each entry of the manifest, with trimming only under `-t`. The report gets a line for each thing in it. This holds unless output is lost. | What the printed lines of the manifest and the report say is only tested, even that they show the right path. So are finding the loops, and the report's order. |
+| **Quoting.** Without `-0`, a path in the list has no ASCII control character, and can be read back, so different paths never get the same line. | That the manifest and the report quote in the same way is only tested. |
+| **One line each.** The manifest is sorted, and has no path twice. It has every path of the list, and none of them as `same`. Any other name that the walk recorded loses its line only after a second look at the disk. | That the walk records every start and name, and that only one that's gone loses its line, are only tested. So are each line's kind and detail, and that they're the same under any schedule. |
+| **A `same` line** names a listed path, which isn't `same`. The walk saw both paths with the device and inode of the object that the listed one describes. | That they still lead to one object when the walk ends isn't proved. |
+| **No name can add a line or a field** to the manifest: without `-0`, each line has two tabs and one newline. | With `-0`, this is only tested. |
+| **Trimming** takes only whole names off the front of a path, and never its last one. | How many names it takes off, if any, and which starts stay whole, are only tested. |
+| **The trimmed list** is sorted, and has each path of the list, trimmed, and no others. | That no two paths become one is checked on every run. If two would, their starting folders stay whole. |
+| **The trimmed manifest** is sorted, and has no path twice. Each path of the list keeps its own line. Any other path keeps its line, or shares that of one that's trimmed to the same path. A `same` line's DETAIL is trimmed too, and no other detail changes. | That paths share a line only under two spellings of one start, and which line they get, are only tested. |
 | **The exit code** after a walk is 3 if a write failed, or else 1 if the report has a `can't read`, or else 0. | That each failure on the disk becomes a `can't read` is only tested, as are 2 and 141. |
 
 Patterns are only tested too. The tests:
@@ -197,4 +201,5 @@ Patterns are only tested too. The tests:
 - Compare `-t` with trimming the output of a run without it, on those tangles, with starts that clash
   or are spelled in several ways.
 - Run the built program on real trees, with 1 to 255 readers.
-- Check manifests of drawn trees against the real disk, and restore them.
+- Check manifests of drawn trees against the real disk, and restore them. Only manifests made without
+  `-t` are restored.

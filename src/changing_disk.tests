@@ -356,6 +356,48 @@ test "in a manifest, a name whose second look fails is reported once" with scena
   expect results.filter(result => result != results[29]).last_items(2) == [failure, failure]
 }
 
+// Puts a new link at this name in one step, as a deploy does.
+fn repoint(path: Str, text: Str) {
+  link("draft", text)
+  move("draft", path)
+}
+
+test "a link that's pointed where another one was is listed or reported" with scenarios {
+  option = each("", "-m")
+  results = results_with_change(
+    () => {
+      make_folders(["site", "site/old", "site/old/last", "rel", "rel/v1", "rel/v2", "rel/v3"])
+      link("site/current", "../rel/v2")
+      link("site/old/last/previous", "../../../rel/v1")
+    },
+    () => {
+      repoint("site/current", "../rel/v3")
+      repoint("site/old/last/previous", "../../../rel/v2")
+    },
+    "{option} -L -j 1 site",
+  )
+
+  expect results.any(result => result.stderr == taken_for("site/old/last/previous", "site/current"))
+  for result in results {
+    expect not result.stdout.contains("same\t")
+    expect result.stdout.contains("site/old/last/previous") or result.exit_code == 1
+  }
+}
+
+test "a file that's saved between the looks at its two names is reported" with scenarios {
+  (option, without_it) =
+    each(("", "t; t/.f"), ("-m", "folder t read; file t/.f 3; unreadable t/f -"))
+
+  results = results_with_change(
+    () => for path in ["t/f", "t/.f"] { write(path) },
+    () => move("t/.f", "t/f"),  // The clock hasn't moved, so the file keeps its change time.
+    "{option} t",
+  )
+
+  expect results.filter(result => not result.stdout.replace("file\t", "\n").contains("\nt/f"))
+    == [printed(without_it, taken_for("t/f", "t/.f"), 1)]
+}
+
 table File | path: Str {
   top      | "r/top"
   a_x      | "r/a/x"

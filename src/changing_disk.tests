@@ -554,3 +554,87 @@ test "whenever the tree changes, each name has one line, and `same` is true" (ru
     }
   })
 }
+
+// A name that can be made to lead somewhere else. What it leads to is kept outside the tree.
+table Slot | path: Str {
+  first    | "r/a"
+  second   | "r/b"
+  below    | "r/m/c"
+  deepest  | "r/m/n/d"
+}
+
+type Stored = x | y
+
+// Each stored folder holds one file, `f`.
+type Content = hard_link(Stored) | link_to_file(Stored) | link_to_folder(Stored) | broken | nothing
+
+fn Slot.fill(self, content: Content) {
+  // Whatever is there has to go first.
+  repoint(@path, "gone")
+  move(@path, "removed")
+  match content {
+    :hard_link(folder) => hard_link(@path, "store/{folder.name}/f")
+    :link_to_file(folder) => link(@path, "/here/store/{folder.name}/f")
+    :link_to_folder(folder) => link(@path, "/here/store/{folder.name}")
+    :broken => link(@path, "gone")
+    :nothing => {}
+  }
+}
+
+data Shuffle {
+  before: [Content; 4],
+  after: [Content?; 4],  // none leaves the name alone
+  follows: Bool,
+  has_limit: Bool,
+  operation: Operation,
+}
+
+fn Shuffle.inode(self, path: Str) -> Int? {
+  scenarios.main_host().edit_disk(disk => {
+    with Fs, Disk, FileInfo = edit disk {
+      file_details.metadata(system.any_path(path), @follows)?.inode
+    }
+  })
+}
+
+// The clock stands still here, so change times tell nothing.
+test "a name is only taken for one that leads to the same object when the walk ends" (
+  shuffle: Shuffle,
+  is_manifest: Bool,
+) with scenarios {
+  files = ["store/x/f", "store/y/f", "r/m/n/o/p/last"].map(path => (path, "".bytes))
+  var arguments = "-j 1 r"
+  if shuffle.follows { arguments.add(" -L") }
+  if shuffle.has_limit { arguments.add(" -d 5") }
+  if is_manifest { arguments.add(" -m") }
+  scenarios.run(main.main, autostart: false, files: files, () => {
+    for at, slot in Slot.all { slot.fill(shuffle.before[at]) }
+    (result, _) = run_with_change(arguments, shuffle.operation, () => {
+      for at, slot in Slot.all { slot.fill(shuffle.after[at] else continue) }
+      move("r/m/n/o/p/last", "r/m/n/o/p/in-time")
+    })
+
+    // That folder is read last, so without this name the change came after the walk.
+    if not result.stdout.contains("in-time") { return }
+
+    reported = reported_in(result)
+    expect result.exit_code == if reported.is_empty() { 0 } else { 1 }
+
+    lines = if is_manifest { lines_by_path(result) } else { Map() }
+    for path, (kind, detail) in lines {
+      if kind == "same" {
+        expect shuffle.inode(path) is some(inode) and shuffle.inode(detail) == inode
+      }
+    }
+
+    for at, slot in Slot.all {
+      if shuffle.before[at] is :nothing or result.stderr.contains(": {slot.path}") { continue }
+      inode = shuffle.inode(slot.path) else continue
+      if is_manifest {
+        expect lines.has(slot.path)
+      } else {
+        expect result.stdout.lines().any(path => shuffle.inode(path) == inode)
+      }
+    }
+  })
+}

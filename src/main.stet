@@ -11,7 +11,7 @@ import server/mailbox
 import ./listing { Job, Listing }
 import ./manifest { Line }
 import ./output
-import ./reader { Reader }
+import ./reader { Reader, RealPaths }
 import ./registry { Finding, Outcome, Registry }
 import ./route { Route, names }
 import ./skip { Skip }
@@ -113,13 +113,14 @@ fn walk_folders(options: Options, skip: Skip) -> Outcome {
     job => disk.read(job),
   )
 
+  var real_paths = RealPaths.new()
   reported = outcome.doubts.filter_map(doubt => {
-    Finding { path: doubt.route.path, problem: try disk.look_again(doubt) }
+    Finding { path: doubt.route.path, problem: try disk.look_again(doubt, edit real_paths) }
   })
 
   outcome.add_findings(reported)
   prove every Registry.start_at(_, route, target) returned _ { outcome.has_noted(route, target) }
-  outcome.settle_manifest(reported, doubt => disk.judge(doubt))
+  outcome.settle_manifest(reported, doubt => disk.judge(doubt, edit real_paths))
   if options.trim { outcome.plan_trim(starts) }
   outcome
 }

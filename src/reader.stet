@@ -9,9 +9,10 @@ import ./route { Route, join }
 import ./skip { Skip }
 import ./visited { ObjectId }
 
-const too_many_links = 40     // ELOOP
-const max_links_traced = 100  // Each link of a ring is traced, so this keeps the work linear.
-const max_piece_bytes = 4000  // The system takes about 4,096 bytes of a path in one call.
+const too_many_links = 40      // ELOOP
+const max_links_traced = 100   // Each link of a ring is traced, so this keeps the work linear.
+const max_links_followed = 40  // The system follows no more for one path.
+const max_piece_bytes = 4000   // The system takes about 4,096 bytes of a path in one call.
 
 pub data Reader {
   follows_links: Bool,
@@ -169,13 +170,15 @@ fn usable_real_path(link: Path, folder: Metadata) -> List<u8>? {
 }
 
 // Returns none if the route leads to what's listed for it after all, or has been removed.
-pub fn Reader.look_again(self, doubt: Doubt) -> Problem? {
+pub fn Reader.look_again(self, doubt: Doubt, edit real_paths: RealPaths) -> Problem? {
   // A failure on the disk is never taken to mean either of those.
-  claim every file_details.metadata(_, _) failed e { result == some(:unreadable(e.reason)) }
+  claim every file_details.metadata(_, _) failed e {
+    e.reason is :invalid or result == some(:unreadable(e.reason))
+  }
 
   {
-    id = try @id_now(doubt.route)
-    if @id_now(doubt.listed_as) == id { return none }
+    id = try @id_now(doubt.route, edit real_paths)
+    if @id_now(doubt.listed_as, edit real_paths) == id { return none }
     :taken_for(doubt.listed_as.path)
   } catch e {
     :unreadable(e.reason)
@@ -184,20 +187,113 @@ pub fn Reader.look_again(self, doubt: Doubt) -> Problem? {
 
 // Like `look_again`, for the manifest, where only a name that has been removed may go without a
 // line. A link is still there when what it led to has gone.
-pub fn Reader.judge(self, doubt: Doubt) -> Verdict {
-  claim every file_details.metadata(_, _) failed e { result == :problem(:unreadable(e.reason)) }
+pub fn Reader.judge(self, doubt: Doubt, edit real_paths: RealPaths) -> Verdict {
+  claim every file_details.metadata(_, _) failed e {
+    e.reason is :invalid or result == :problem(:unreadable(e.reason))
+  }
 
   {
-    if @id_now(doubt.route) is some(id) and @id_now(doubt.listed_as) == id { return :same_object }
-    if id_at(doubt.route.path, follow: false) is none { return :gone }
+    if @id_now(doubt.route, edit real_paths) is some(id)
+        and @id_now(doubt.listed_as, edit real_paths) == id {
+      return :same_object
+    }
+
+    if real_paths.id_at(doubt.route.path, follow: false) is none { return :gone }
     :problem(:taken_for(doubt.listed_as.path))
   } catch e {
     :problem(:unreadable(e.reason))
   }
 }
 
-fn Reader.id_now(self, route: Route) -> ObjectId? {
-  id_at(route.path, follow: @follows_links or route.depth == 0)
+fn Reader.id_now(self, route: Route, edit real_paths: RealPaths) -> ObjectId? {
+  real_paths.id_at(route.path, follow: @follows_links or route.depth == 0)
+}
+
+// Looks up the walk's paths, which may be longer, or pass through more links, than the system takes
+// in one call. For those it finds a real path, which here is any with no link in it.
+pub type RealPaths { of_folders: Map<List<u8>, List<u8>> = Map() }
+
+pub fn RealPaths.new() -> RealPaths { RealPaths {} }
+
+fn RealPaths.id_at(edit self, path: [u8], follow: Bool) -> ObjectId? {
+  id_at(path, follow) catch io.Error { reason: :invalid, .. } {
+    (folder, name) = folder_and_name(path)
+
+    // A path that's only long needn't be followed a name at a time.
+    found = metadata_below(folder, name) catch io.Error { reason: :invalid | :link, .. } { none }
+    if found is some(stat) and not (follow and stat.kind is :link) { return id_of(stat) }
+
+    real_folder = try @of_folder(folder)
+    var links_left = max_links_followed
+    real = if follow {
+      try real_path_from(real_folder, name, edit links_left)
+    } else {
+      join(real_folder, name)
+    }
+
+    (parent, last) = folder_and_name(real)
+    id_of(try metadata_below(parent, last))
+  }
+}
+
+// Goes on from the last folder on the way whose real path is known.
+fn RealPaths.of_folder(edit self, path: [u8]) -> List<u8>? {
+  var done = path.size
+  while done > 0 and not @of_folders.has(path[..done]) { done = path[..done].find_last('/') else 0 }
+
+  var real = copy @of_folders.get(path[..done]) else top_of(path)
+  while done < path.size {
+    end = done + 1 + path[done + 1..].find_or_end('/')
+    var links_left = max_links_followed
+    real = try real_path_from(real, path[done..end].trim_chars("/"), edit links_left)
+    @of_folders[path[..end]] = real
+    done = end
+  }
+
+  real
+}
+
+fn top_of(path: [u8]) -> List<u8> {
+  if path.starts_with("/") { ['/'] } else { ['.'] }
+}
+
+// Follows a path from a real one. Returns none if it leads to nothing.
+fn real_path_from(from: [u8], path: [u8], edit links_left: Int) -> List<u8>? {
+  var at: List<u8> = if path.starts_with("/") { ['/'] } else { from }
+  for name in path.split('/') {
+    if name.is_empty() or name == ".".bytes { continue }
+    if name == "..".bytes {
+      (above, last) = folder_and_name(at)
+      at = if last == ".".bytes or last == "..".bytes { join(at, name) } else { above }
+    } else if (try metadata_below(at, name)).kind is :link {
+      if links_left == 0 { fail io.error(path_of(at), :invalid) }
+      links_left -= 1
+      at = try real_path_from(at, link_text_below(at, name), edit links_left)
+    } else {
+      at = join(at, name)
+    }
+  }
+
+  at
+}
+
+fn folder_and_name(path: [u8]) -> ([u8], [u8]) {
+  slash = path.find_last('/') else return (".".bytes, path)
+  (path[..max(slash, 1)], path[slash + 1..])
+}
+
+// These two only open the folder if they must, since one that can be searched may not be readable.
+fn metadata_below(folder: [u8], name: [u8]) -> Metadata? {
+  path = join(folder, name)
+  if path.size <= max_piece_bytes { return file_details.metadata(path_of(path), follow: false) }
+  opened = open_folder(folder) catch io.Error { reason: :missing | :not_folder, .. } { return none }
+  file_details.metadata_in(opened, system.decode_file_name(name))
+}
+
+fn link_text_below(folder: [u8], name: [u8]) -> List<u8> {
+  path = join(folder, name)
+  if path.size <= max_piece_bytes { return file_details.link_target(path_of(path)) }
+  file_details.link_target_in(open_folder(folder), system.decode_file_name(name))
 }
 
 fn id_at(path: [u8], follow: Bool) -> ObjectId? {

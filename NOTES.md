@@ -22,12 +22,13 @@
 7. No path is listed twice, whatever the starting folders and options. Where a link and what it leads
    to would have the same path, that path stands for both. Where their paths differ, both are listed.
 8. Doubling any slash in a pattern or a starting folder changes nothing about what's listed.
-9. A file, folder or link that takes over an inode during the walk is never left out silently, where
-   the disk's change times tell the two apart.
+9. No name that's still there when the walk ends is silently dropped, or called `same`, for one that
+   leads to another object or is gone, whatever the change times show. Objects with one name cost no
+   time or memory for this.
 10. In a manifest, every starting folder, and every unskipped name in a folder that was read, has
     exactly one line, unless it was removed during the walk. No path has two, whatever bytes it holds.
 11. A `same` line names a listed path whose own line is for the same object, and is never itself
-    `same`. A name that was taken for another, when an inode changed hands, is never `same`.
+    `same`.
 12. The manifest has every path of the list, none of them as `same`, and is the same however the
     readers are scheduled.
 13. `-m` changes the report and the exit code only by a `can't read` for an `unreadable` line. Without
@@ -48,12 +49,6 @@
   lists `r/lib` and `r/lib-old/x`.
 - A name that's removed during the walk may be left out with no report. A folder that's removed or
   replaced after it was found, and before it's read, is listed and reported as unreadable.
-- A file that's made after its folder was read belongs to the next walk. So the list doesn't look again
-  at a name that had lost to a better one before its inode changed hands. The manifest has to give that
-  name a line, so there it's `unreadable`.
-- If an inode's change time differs between two of its names, both are looked at again after the
-  walk. The one that isn't listed is reported as unreadable, unless it's gone or they still lead to
-  one object. If the disk shows the same change time for two files, they're taken for one.
 - A listed path may be longer, or pass through more links, than the system accepts in one call. A
   link that's more than about 4,096 bytes down a path of real folders can't be followed, and is
   reported as unreadable.
@@ -68,8 +63,9 @@
   kind, as when a link's text could be read by this name and not by the listed one, or a starting
   folder was replaced and its path is listed for two objects. That path gets the first row that fits,
   and then the object that was found later.
-- A link that's removed just before its text is read is `unreadable`. So is a followed link that's
-  still there when its target has gone and the target's inode has changed hands.
+- A link that's removed just before its text is read is `unreadable`.
+- A followed link that was taken for another name, and leads to nothing when the walk ends, isn't gone.
+  It gets a `can't read`.
 - For `--trim`, an absolute path never begins with a relative starting folder, or the reverse, and `./a`
   doesn't begin with `a`.
 - If trimmed starting folders share a last name but not an object, and just one of them is in the list,

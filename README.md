@@ -66,9 +66,10 @@ below a path that it matches. This shows under a depth limit, if `r/link` and `z
 | `broken link: PATH -> TARGET` | The link leads to nothing. It isn't listed. |
 | `can't read: PATH: REASON` | PATH, or what's below it, may be missing from the list. |
 
-If files are saved or moved during the walk, an inode can pass from one name to another. Only one of
-the two is listed, and the other gets a `can't read`, saying which path it was taken for. A file
-that's made after its folder was read belongs to the next walk.
+A name is taken for another only if the two still lead to one object when the walk ends, so each
+second name is looked at again then. If they don't, as after a file was saved or a link repointed,
+the name that isn't listed gets a `can't read`, saying which path it was taken for, unless it's gone.
+A file that's made after its folder was read belongs to the next walk.
 
 The exit code is 0 if the list is complete, whatever loops and broken links there are. It's 1 after a
 `can't read`, 2 for a wrong command line, and 3 if output was lost. If the list's reader goes away, as
@@ -113,8 +114,8 @@ path gets the first row that fits it.
   listed.
 - Where a listed path stands for both a link and what it leads to, its line is for what it leads to.
   Any other name of that link is then `link`.
-- A name that was taken for another, when an inode changed hands, is `unreadable`, with a `can't read`
-  and exit 1, or has no line if it's gone. A link whose text can't be read is `unreadable` too.
+- A name that was taken for another, and no longer leads to the same object, is `unreadable`, with a
+  `can't read` and exit 1, or has no line if it's gone. A link whose text can't be read is `unreadable` too.
 - If a file is written during the walk, its size is one of those that were seen.
 
 Otherwise the report and the exit codes are the same as without `-m`.

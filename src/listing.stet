@@ -1,5 +1,5 @@
 // What the registry and the readers tell each other.
-import system { FileTime, FsError }
+import system { FsError }
 import ./route { Name, Route }
 import ./visited { ObjectId }
 
@@ -9,12 +9,12 @@ pub data Job { id: ObjectId, route: Route, location: List<u8> }
 
 // What a name leads to. Anything but a folder counts as a file, even a link that isn't followed.
 pub type Target =
-  | file(id: ObjectId, changed: FileTime, kind: Frozen<FileKind>?)
-  | folder(id: ObjectId, changed: FileTime, real_path: List<u8>?)  // only a link has a real path
+  | file(id: ObjectId, kind: Frozen<FileKind>?)
+  | folder(id: ObjectId, real_path: List<u8>?)  // only a link has a real path
   | problem(Problem)
 
 pub fn Target.object(self) -> ObjectId? {
-  if self is :file(id, _, _) | :folder(id, _, _) { id } else { none }
+  if self is :file(id, _) | :folder(id, _) { id } else { none }
 }
 
 // Only the manifest needs this. It's kept behind a pointer, so that it makes no entry larger.

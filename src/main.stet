@@ -114,13 +114,8 @@ fn walk_folders(options: Options, skip: Skip) -> Outcome {
   )
 
   var real_paths = RealPaths.new()
-  reported = outcome.doubts.filter_map(doubt => {
-    Finding { path: doubt.route.path, problem: try disk.look_again(doubt, edit real_paths) }
-  })
-
-  outcome.add_findings(reported)
+  outcome.settle(doubt => disk.judge(doubt, edit real_paths))
   prove every Registry.start_at(_, route, target) returned _ { outcome.has_noted(route, target) }
-  outcome.settle_manifest(reported, doubt => disk.judge(doubt, edit real_paths))
   if options.trim { outcome.plan_trim(starts) }
   outcome
 }

@@ -1,5 +1,4 @@
 // Decides what the manifest says of each path.
-import ./doubts { Doubt, Verdict }
 import ./listing { Problem, Target }
 import ./registry { Finding }
 import ./sightings { Reading, Sightings }
@@ -37,7 +36,6 @@ pub data Listed { id: ObjectId, row: Row }
 pub type Manifest {
   pub readonly listed: Map<List<u8>, Listed>,
   pub readonly others: Map<List<u8>, Row>,  // the paths that aren't in the list
-  pub readonly doubts: List<Doubt>,
 }
   claim every path, _ in @others { not @listed.has(path) }
 
@@ -63,13 +61,12 @@ pub fn Manifest.new(seen: Sightings, visited: Visited) -> Manifest {
   }
 
   listed = listed_rows(seen, visited)
-  var others = Map<List<u8>, Row>(), doubts = List<Doubt>()
+  var others = Map<List<u8>, Row>()
   for (route, target) in seen.names {
     if listed.has(route.path) { continue }
     var row = own_row(target, seen)
-    if target is :file(id, _, _) | :folder(id, _, _) {
+    if target is :file(id, _) | :folder(id, _) {
       listed_as = visited.best[id]
-      if not looks_alike(target, seen.listed[id]) { doubts.push(Doubt { route, listed_as }) }
       if describes(listed[listed_as.path], id, row) { row = :same(listed_as.path) }
     }
 
@@ -77,12 +74,12 @@ pub fn Manifest.new(seen: Sightings, visited: Visited) -> Manifest {
     others[route.path] = row
   }
 
-  Manifest { listed, others, doubts }
+  Manifest { listed, others }
 }
 
 spec fn was_seen(path: [u8], object: ObjectId, seen: Sightings) -> Bool {
   any (route, target) in seen.names {
-    route.path == path and target is :file(id, _, _) | :folder(id, _, _) and id == object
+    route.path == path and target is :file(id, _) | :folder(id, _) and id == object
   }
 }
 
@@ -104,8 +101,8 @@ fn listed_rows(seen: Sightings, visited: Visited) -> Map<List<u8>, Listed> {
 // Returns the row that a name would have if it were the only one for what it leads to.
 fn own_row(target: Target, seen: Sightings) -> Row {
   match target {
-    :folder(id, _, _) => :folder(seen.reading(id))
-    :file(_, _, kind) => match (kind else panic("a manifest's readers tell kinds")).value {
+    :folder(id, _) => :folder(seen.reading(id))
+    :file(_, kind) => match (kind else panic("a manifest's readers tell kinds")).value {
       :regular(size) => :file(size)
       :special => :special
       :link(text) => :link(text)
@@ -114,16 +111,6 @@ fn own_row(target: Target, seen: Sightings) -> Row {
     :problem(:broken_link(text)) => :broken(text)
     :problem(:link_cycle(text)) => :cycle(text)
     :problem(problem) => :unreadable(problem)
-  }
-}
-
-// Two sightings of an inode that differ may be of two objects. Every name is compared with the
-// listed one, since `Doubts` doesn't have those that lost to a better name before the inode
-// changed.
-fn looks_alike(one: Target, other: Target) -> Bool {
-  match (one, other) {
-    (:folder(_, changed, _), :folder(_, other_changed, _)) => changed == other_changed
-    else => one == other
   }
 }
 
@@ -136,15 +123,12 @@ fn describes(listed: Listed, id: ObjectId, row: Row) -> Bool {
   }
 }
 
-// Corrects the lines of names whose inodes may have changed hands. `reported` has those that have
-// already been looked at again and found wanting, and `judge` is asked about the rest.
-pub fn Manifest.settle(edit self, reported: [Finding], judge: fn(Doubt) -> Verdict) {
+// Corrects the lines of the names that a second look found wanting, or found to be gone.
+pub fn Manifest.settle(edit self, reported: [Finding], gone: [List<u8>]) {
   claim identical(@listed, old @listed)
 
-  // A line is dropped only if its name was in doubt.
-  claim every path, _ in old @others {
-    @others.has(path) or any doubt in old @doubts { doubt.route.path == path }
-  }
+  // A line is dropped only if its name is gone.
+  claim every path, _ in old @others { @others.has(path) or gone.has(path) }
 
   // A line can only become `unreadable`, and one that was reported does.
   claim every path, row in @others { (old @others).get(path) == row or row is :unreadable(_) }
@@ -154,14 +138,8 @@ pub fn Manifest.settle(edit self, reported: [Finding], judge: fn(Doubt) -> Verdi
     if edit @others.get(finding.path) is some(row) { row = :unreadable(finding.problem) }
   }
 
-  for doubt in replace(edit @doubts, []) {
-    path = doubt.route.path
-    if @others.get(path) is none | some(:unreadable(_)) { continue }
-    match judge(doubt) {
-      :same_object => {}
-      :gone => @others.swap_remove(path)
-      :problem(problem) => @others[path] = :unreadable(problem)
-    }
+  for path in gone {
+    if @others.get(path) is not some(:unreadable(_)) { @others.swap_remove(path) }
   }
 }
 
@@ -215,7 +193,7 @@ pub fn Manifest.trimmed(self, trim: Trim) -> Manifest {
     others[short] = if row is :same(listed_as) { :same(trim.apply(listed_as)) } else { row }
   }
 
-  Manifest { listed, others, doubts: [] }
+  Manifest { listed, others }
 }
 
 // Returns the lines, sorted bytewise by path.

@@ -89,7 +89,7 @@ fn Reader.entry(self, job: Job, folder: io.Folder, name: Str) -> Entry? {
     if stat.kind is :link and @follows_links {
       follow(job.location, raw_name, @tells_kinds)
     } else if stat.kind is :link and @tells_kinds {
-      :file(id_of(stat), stat.changed, Frozen.of(read_link(folder, name)))
+      :file(id_of(stat), Frozen.of(read_link(folder, name)))
     } else {
       target_of(stat, @tells_kinds)
     }
@@ -119,7 +119,7 @@ fn follow(location: [u8], name: [u8], tells_kind: Bool) -> Target {
 
   found = stat else return :problem(:broken_link(file_details.link_target(link)))
   if found.kind is :folder {
-    :folder(id_of(found), found.changed, usable_real_path(link, found))
+    :folder(id_of(found), usable_real_path(link, found))
   } else {
     target_of(found, tells_kind)
   }
@@ -169,25 +169,9 @@ fn usable_real_path(link: Path, folder: Metadata) -> List<u8>? {
   }
 }
 
-// Returns none if the route leads to what's listed for it after all, or has been removed.
-pub fn Reader.look_again(self, doubt: Doubt, edit real_paths: RealPaths) -> Problem? {
-  // A failure on the disk is never taken to mean either of those.
-  claim every file_details.metadata(_, _) failed e {
-    e.reason is :invalid or result == some(:unreadable(e.reason))
-  }
-
-  {
-    id = try @id_now(doubt.route, edit real_paths)
-    if @id_now(doubt.listed_as, edit real_paths) == id { return none }
-    :taken_for(doubt.listed_as.path)
-  } catch e {
-    :unreadable(e.reason)
-  }
-}
-
-// Like `look_again`, for the manifest, where only a name that has been removed may go without a
-// line. A link is still there when what it led to has gone.
+// Looks at a doubt's two names again. A link is still there when what it led to has gone.
 pub fn Reader.judge(self, doubt: Doubt, edit real_paths: RealPaths) -> Verdict {
+  // A failure on the disk is never taken to mean that they're one object, or that the name is gone.
   claim every file_details.metadata(_, _) failed e {
     e.reason is :invalid or result == :problem(:unreadable(e.reason))
   }
@@ -302,9 +286,9 @@ fn id_at(path: [u8], follow: Bool) -> ObjectId? {
 
 fn target_of(stat: Metadata, tells_kind: Bool) -> Target {
   id = id_of(stat)
-  if stat.kind is :folder { return :folder(id, stat.changed, none) }
+  if stat.kind is :folder { return :folder(id, none) }
   kind: FileKind = if stat.kind is :file { :regular(stat.size) } else { :special }
-  :file(id, stat.changed, if tells_kind { Frozen.of(kind) } else { none })
+  :file(id, if tells_kind { Frozen.of(kind) } else { none })
 }
 
 fn id_of(stat: Metadata) -> ObjectId { ObjectId { device: stat.device, inode: stat.inode } }

@@ -7,13 +7,13 @@ import ./route { Route }
 with Fs, Disk, FileInfo, FileControl = FakeDisk.new()
 
 fn job_for(path: Str) -> Job {
-  :folder(id, _, _) = look_up_start(path) else panic("not a folder")
+  :folder(id, _) = look_up_start(path) else panic("not a folder")
   Job { id, route: Route.start(path), location: path.bytes }
 }
 
 fn folder_at(path: Str, real_path: List<u8>?) -> Target {
-  :folder(id, changed, _) = look_up_start(path) else panic("not a folder")
-  :folder(id, changed, real_path)
+  :folder(id, _) = look_up_start(path) else panic("not a folder")
+  :folder(id, real_path)
 }
 
 fn targets(path: Str, follows_links: Bool) -> List<Target> {
@@ -33,15 +33,15 @@ test "a followed link leads to its target's id, and any other is an object itsel
   file_details.make_symlink("file", "r/link")
   file = look_up_start("r/file")
   expect targets("r", true) == [file, file, folder_at(".", "/here".bytes)]
-  expect targets("r", false) is [first, :file(link, _, _), :file(_, _, _)]
+  expect targets("r", false) is [first, :file(link, _), :file(_, _)]
     and first == file
-    and file is :file(id, _, _)
+    and file is :file(id, _)
     and id != link
 }
 
 fn kinds(reader: Reader) -> List<FileKind?> {
   reader.read(job_for("r")).entries.map(entry => {
-    :file(_, _, kind) = entry.target else panic("not a file")
+    :file(_, kind) = entry.target else panic("not a file")
     kind?.value
   })
 }

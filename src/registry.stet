@@ -3,7 +3,7 @@
 // A folder can only be read once, so its path has to be final by then. The walk therefore goes in
 // rounds, each for the folders whose paths have the same number of components. A round begins when
 // the last one's listings are all in, since no better path to its folders can turn up after that.
-import ./doubts { Doubt, Doubts, Verdict }
+import ./doubts { Doubt, Verdict }
 import ./listing { Entry, Job, Listing, Problem, Target }
 import ./loops { Edge }
 import ./manifest { Manifest }
@@ -19,7 +19,7 @@ pub data Finding { path: List<u8>, problem: Problem }
 pub type Outcome {
   pub readonly paths: List<List<u8>>,
   pub readonly findings: List<Finding>,
-  pub readonly doubts: List<Doubt>,          // for the caller to look at again
+  pub readonly doubts: List<Doubt>,          // for `settle`
   pub readonly manifest: Manifest?,          // if the registry was asked for one
   pub readonly trim: Trim? = none,           // how to print the paths, if not whole
   pub readonly visited: ProofOnly<Visited>,  // as it was at the end
@@ -48,12 +48,12 @@ pub type Outcome {
 // Returns true if what a route leads to was considered for the list, or else is in the report.
 pub spec fn Outcome.has_noted(self, route: Route, target: Target) -> Bool {
   match target {
-    :file(id, _, _) | :folder(id, _, _) => @visited.offers.has((id, route))
+    :file(id, _) | :folder(id, _) => @visited.offers.has((id, route))
     :problem(problem) => @findings.has(Finding { path: route.path, problem })
   }
 }
 
-pub fn Outcome.add_findings(edit self, more: [Finding]) {
+fn Outcome.add_findings(edit self, more: [Finding]) {
   claim every finding in old @findings { @findings.has(finding) }
   claim every finding in more { @findings.has(finding) }
   claim @paths == old @paths and identical(@visited, old @visited)
@@ -62,20 +62,30 @@ pub fn Outcome.add_findings(edit self, more: [Finding]) {
   @findings = in_order(@findings + more)
 }
 
-// Settles the manifest's doubts, and reports what only it couldn't read, such as a link's text.
-pub fn Outcome.settle_manifest(edit self, reported: [Finding], judge: fn(Doubt) -> Verdict) {
+// Has each doubt judged, and corrects the report and the manifest. It also reports what only the
+// manifest couldn't read, such as a link's text.
+pub fn Outcome.settle(edit self, judge: fn(Doubt) -> Verdict) {
   claim every finding in old @findings { @findings.has(finding) }
   claim @paths == old @paths and identical(@visited, old @visited)
   claim (@manifest is none) == (old @manifest is none) and identical(@trim, old @trim)
-  claim if @manifest is none { @findings == old @findings }
 
   // Each `unreadable` line has its reason in the report.
   claim if @manifest is some(settled) {
     every finding in settled.findings() { @findings.has(finding) }
   }
 
+  var reported = List<Finding>(), gone = List<List<u8>>()
+  for doubt in @doubts {
+    match judge(doubt) {
+      :same_object => {}
+      :gone => gone.push(doubt.route.path)
+      :problem(problem) => reported.push(Finding { path: doubt.route.path, problem })
+    }
+  }
+
+  @add_findings(reported)
   edit made = @manifest else return
-  made.settle(reported, judge)
+  made.settle(reported, gone)
   known = Set.of(@findings)
   more = made.findings().filter(finding => not known.has(finding))
   @add_findings(more)
@@ -103,7 +113,6 @@ pub type Registry {
   jobs_out: Size = 0,
   pub readonly findings: List<Finding> = [],
   edges: List<Edge> = [],
-  doubts: Doubts = Doubts.new(),
   kept: Map<ObjectId, Kept> = Map(),  // only under a depth limit, for `revisit`
   pub readonly sightings: Sightings?,  // only for a manifest
   pub readonly given: ProofOnly<List<ObjectId>> = proof_only([]),  // the folders of all jobs so far
@@ -146,8 +155,8 @@ pub type Registry {
 // Returns true if what a route leads to is on its way to the list, or else to the report.
 pub spec fn Registry.has_noted(self, route: Route, target: Target) -> Bool {
   match target {
-    :file(id, _, _) => @visited.offers.has((id, route))
-    :folder(id, _, _) => @visited.offers.has((id, route)) and @folders_found.has((id, route.depth))
+    :file(id, _) => @visited.offers.has((id, route))
+    :folder(id, _) => @visited.offers.has((id, route)) and @folders_found.has((id, route.depth))
     :problem(problem) => @findings.has(Finding { path: route.path, problem })
   }
 }
@@ -175,14 +184,13 @@ pub fn Registry.start_at(edit self, route: Route, target: Target) {
 fn Registry.arrive(edit self, take route: Route, location: [u8], target: Target) {
   claim @has_noted(old route, target)
 
-  if target is :file(id, changed, _) | :folder(id, changed, _) {
-    @doubts.note(id, changed, route, @visited)
-    if edit @sightings is some(seen) { seen.note_offer(id, route, target, @visited) }
+  if edit @sightings is some(seen) and target.object() is some(id) {
+    seen.note_offer(id, route, target, @visited)
   }
 
   match target {
-    :file(id, _, _) => @visited.offer(id, route)
-    :folder(id, _, real_path) => {
+    :file(id, _) => @visited.offer(id, route)
+    :folder(id, real_path) => {
       @visited.offer(id, route)
       @folders_found = proof_only(@folders_found + [(id, route.depth)])
       @waiting.push(Job { id, route, location: real_path else location })
@@ -271,7 +279,7 @@ pub fn Registry.record(edit self, listing: Listing) {
   if listing.problem is some(problem) { @findings.push(Finding { path: route.path, problem }) }
   for entry in listing.entries {
     child = route.child(entry.name)
-    if entry.target is :folder(to, _, _) {
+    if entry.target is :folder(to, _) {
       @edges.push(Edge { from: listing.job.id, to, path: child.path })
     }
 
@@ -313,7 +321,7 @@ pub fn Registry.outcome(self) -> Outcome {
   Outcome {
     paths: @visited.paths(),
     findings: in_order(@findings + @loop_findings()),
-    doubts: @doubts.list(@visited),
+    doubts: @visited.doubts(),
     manifest: @sightings.map(seen => Manifest.new(seen, @visited)),
     visited: proof_only(@visited),
   }

@@ -1,4 +1,3 @@
-import system { FileTime }
 import ./listing { Entry, FileKind }
 import ./manifest { Row }
 import ./visited { ObjectId }
@@ -9,9 +8,8 @@ type Tree = List<(Int, Text, Int)>
 
 fn target_of(inode: Int) -> Target {
   id = ObjectId { device: 1, inode }
-  changed = FileTime.from_seconds(0)
   kind = Frozen.of(FileKind.regular(inode))
-  if inode >= 100 { :file(id, changed, kind) } else { :folder(id, changed, none) }
+  if inode >= 100 { :file(id, kind) } else { :folder(id, none) }
 }
 
 fn list(tree: Tree, job: Job) -> Listing {

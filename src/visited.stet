@@ -1,4 +1,5 @@
 // The visited set. It keeps one path for each object, and gives out each folder to be read once.
+import ./doubts { Doubt }
 import ./route { Route }
 
 pub data ObjectId { device: Int, inode: Int }
@@ -6,7 +7,8 @@ pub data ObjectId { device: Int, inode: Int }
 pub type Visited {
   pub readonly max_depth: Size?,
   pub readonly best: Map<ObjectId, Route> = Map(),
-  pub readonly claimed: Set<ObjectId> = Set(),  // the folders that were given out to be read
+  pub readonly beaten: List<(ObjectId, Route)> = [],  // the objects' other paths
+  pub readonly claimed: Set<ObjectId> = Set(),        // the folders that were given out to be read
   pub readonly offers: ProofOnly<List<(ObjectId, Route)>> = proof_only([]),
 }
   // No path is deeper than the limit.
@@ -49,8 +51,13 @@ pub fn Visited.offer(edit self, id: ObjectId, take route: Route) {
 
   @offers = proof_only(@offers + [(id, route)])
   if @max_depth is some(limit) and route.depth > limit { return }
-  if @best.get(id) is some(kept) and not route.beats(kept) { return }
-  @best[id] = route
+  edit kept = @best.get(id) else {
+    @best[id] = route
+    return
+  }
+
+  if route.path == kept.path { return }
+  @beaten.push((id, if route.beats(kept) { replace(edit kept, route) } else { route }))
 }
 
 // Returns true if the caller is to read this folder, which it has reached at this depth.
@@ -65,6 +72,11 @@ pub fn Visited.claim_folder(edit self, id: ObjectId, depth: Size) -> Bool {
 
   if @max_depth is some(limit) and depth >= limit { return false }
   @claimed.add(id)
+}
+
+// Returns each path that was taken for its object's listed one.
+pub fn Visited.doubts(self) -> List<Doubt> {
+  @beaten.map(((id, route)) => Doubt { route, listed_as: @best[id] })
 }
 
 // Returns the objects' paths, sorted bytewise. Two objects can have the same one, as when a link is

@@ -33,3 +33,17 @@ test "a folder is claimed once, and not at the depth limit" {
   expect not visited.claim_folder(first, 0)
   expect visited.claim_folder(on_other_disk, 0)
 }
+
+// Returns the doubts after one object is offered by these paths.
+fn doubts_after(paths: [Str]) -> List<Text> {
+  var visited = Visited.new(none)
+  for path in paths { visited.offer(first, Route.start(path)) }
+  visited.doubts().map(doubt => doubt.route.path.utf8_lossy())
+}
+
+expect doubts_after(["a", "b"]) == ["b"]
+expect doubts_after(["b", "a", "c"]) == ["b", "c"]
+
+// An object with one name costs no second look.
+expect doubts_after(["a"]) == []
+expect doubts_after(["a", "a"]) == []

@@ -85,6 +85,29 @@ def test_chain_of_links_with_no_usable_real_path():
     assert result == (1, [b"0" + b"/n" * i for i in range(41)], [complaint]), result
 
 
+def test_second_names_beyond_the_systems_limits():
+    # 50 links lead to a tree that's 10,000 bytes deep, with a file and its other name at each level.
+    top, name = os.getcwd(), "x" * 100
+    for i in range(51):
+        os.makedirs(f"twice/{i}")
+        os.symlink(f"../{i + 1}", f"twice/{i}/n")
+    os.chdir("twice/50")
+    os.remove("n")
+    for _ in range(100):
+        touch("a")
+        os.link("a", "b")
+        os.mkdir(name)
+        os.chdir(name)
+    os.chdir(top)
+    for arguments, deep in [(["twice/50"], "twice/50"), (["-L", "twice/0"], "twice/0" + "/n" * 50)]:
+        files = [f"{deep}{f'/{name}' * i}/a".encode() for i in range(100)]
+        code, paths, report = walk(*arguments)
+        assert (code, [path for path in paths if path[-1] in b"ab"], report) == (0, files, [])
+        code, fields, report = walk("-m", *arguments)
+        assert (code, fields.count(b"same"), report) == (0, 100, [])
+    subprocess.run(["rm", "-r", "twice"], check=True)
+
+
 def test_same_inode_on_other_disks():
     # On Linux each of these is usually inode 1 of its own disk. Their contents aren't read.
     os.mkdir("disks")

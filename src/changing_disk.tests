@@ -398,6 +398,25 @@ test "a file that's saved between the looks at its two names is reported" with s
     == [printed(without_it, taken_for("t/f", "t/.f"), 1)]
 }
 
+test "a folder's name isn't dropped for the path that read it, if that's gone" with scenarios {
+  // The folder is listed as `r/link`, which is at the limit, so it's read as `s/link`.
+  results = results_with_change(
+    () => {
+      make_folders(["r", "s", "t", "store"])
+      write("store/file")
+      for path in ["r/link", "s/link", "t/link"] { link(path, "../store") }
+    },
+    () => move("s/link", "removed"),
+    "-L -d 1 -j 1 r s/link t/link",
+  )
+
+  expect results.has(CommandResult {
+    exit_code: 1,
+    stdout: "r\nr/link\ns/link/file\n",
+    stderr: taken_for("t/link", "s/link"),
+  })
+}
+
 table File | path: Str {
   top      | "r/top"
   a_x      | "r/a/x"

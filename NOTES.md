@@ -49,6 +49,8 @@
   lists `r/lib` and `r/lib-old/x`.
 - A name that's removed during the walk may be left out with no report. A folder that's removed or
   replaced after it was found, and before it's read, is listed and reported as unreadable.
+- If a folder is gone through by a path that isn't its listed one, as under a depth limit, its later
+  names with depth to spare are taken for that path too, and get a `can't read` if it has changed.
 - A listed path may be longer, or pass through more links, than the system accepts in one call. A
   link that's more than about 4,096 bytes down a path of real folders can't be followed, and is
   reported as unreadable.

@@ -4,8 +4,9 @@
 import ./listing { Problem }
 import ./route { Route }
 
-// A route that was left out of the list, because it seemed to lead to what's listed by another.
-pub data Doubt { route: Route, listed_as: Route }
+// A route that was left out of the list, because it seemed to lead to the same object as
+// another: the one by which that's listed, or by which what it holds was found.
+pub data Doubt { route: Route, taken_for: Route }
 
 // What another look at a doubt's route shows.
 pub type Verdict = same_object | gone | problem(Problem)

@@ -178,12 +178,12 @@ pub fn Reader.judge(self, doubt: Doubt, edit real_paths: RealPaths) -> Verdict {
 
   {
     if @id_now(doubt.route, edit real_paths) is some(id)
-        and @id_now(doubt.listed_as, edit real_paths) == id {
+        and @id_now(doubt.taken_for, edit real_paths) == id {
       return :same_object
     }
 
     if real_paths.id_at(doubt.route.path, follow: false) is none { return :gone }
-    :problem(:taken_for(doubt.listed_as.path))
+    :problem(:taken_for(doubt.taken_for.path))
   } catch e {
     :problem(:unreadable(e.reason))
   }

@@ -113,7 +113,9 @@ pub type Registry {
   jobs_out: Size = 0,
   pub readonly findings: List<Finding> = [],
   edges: List<Edge> = [],
-  kept: Map<ObjectId, Kept> = Map(),  // only under a depth limit, for `revisit`
+  kept: Map<ObjectId, Kept> = Map(),      // only under a depth limit, for `revisit`
+  detours: Map<ObjectId, Route> = Map(),  // a folder's last way in, if that isn't its listed path
+  detour_doubts: List<Doubt> = [],
   pub readonly sightings: Sightings?,  // only for a manifest
   pub readonly given: ProofOnly<List<ObjectId>> = proof_only([]),  // the folders of all jobs so far
   pub readonly folders_found: ProofOnly<List<(ObjectId, Size)>> = proof_only([]),  // with depths
@@ -252,9 +254,18 @@ fn Registry.revisit(edit self, take job: Job) {
     return
   }
 
+  // What's below this route was found below that one, so it's taken for that one too.
+  if @detours.get(job.id) is some(detour)
+      and detour.path != job.route.path
+      and job.route.depth != @visited.max_depth {
+    @detour_doubts.push(Doubt { route: job.route, taken_for: detour })
+  }
+
   if job.route.depth >= kept.depth { return }
   kept.depth = job.route.depth
-  for entry in copy kept.entries {
+  entries = copy kept.entries
+  @note_way_in(job)
+  for entry in entries {
     child = job.route.child(entry.name)
 
     // Problems were reported when the folder was read.
@@ -262,6 +273,10 @@ fn Registry.revisit(edit self, take job: Job) {
       @arrive(child, join(job.location, entry.name), entry.target)
     }
   }
+}
+
+fn Registry.note_way_in(edit self, job: Job) {
+  if @visited.best[job.id].path != job.route.path { @detours[job.id] = job.route }
 }
 
 // Takes the result of a job that `next_job` gave out.
@@ -288,6 +303,7 @@ pub fn Registry.record(edit self, listing: Listing) {
 
   if @visited.max_depth is not none {
     @kept[listing.job.id] = Kept { entries: listing.entries, depth: route.depth }
+    @note_way_in(listing.job)
   }
 }
 
@@ -321,7 +337,7 @@ pub fn Registry.outcome(self) -> Outcome {
   Outcome {
     paths: @visited.paths(),
     findings: in_order(@findings + @loop_findings()),
-    doubts: @visited.doubts(),
+    doubts: @visited.doubts() + @detour_doubts,
     manifest: @sightings.map(seen => Manifest.new(seen, @visited)),
     visited: proof_only(@visited),
   }

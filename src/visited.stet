@@ -76,7 +76,7 @@ pub fn Visited.claim_folder(edit self, id: ObjectId, depth: Size) -> Bool {
 
 // Returns each path that was taken for its object's listed one.
 pub fn Visited.doubts(self) -> List<Doubt> {
-  @beaten.map(((id, route)) => Doubt { route, listed_as: @best[id] })
+  @beaten.map(((id, route)) => Doubt { route, taken_for: @best[id] })
 }
 
 // Returns the objects' paths, sorted bytewise. Two objects can have the same one, as when a link is

@@ -268,6 +268,9 @@ fn Registry.revisit(edit self, take job: Job) {
   for entry in entries {
     child = job.route.child(entry.name)
 
+    // A file that keeps its path needs no second look at this one, since the folder's covers it.
+    if entry.target is :file(id, _) and @visited.best[id].beats(child) { continue }
+
     // Problems were reported when the folder was read.
     if entry.target is not :problem(_) and not @skip.matches(child.path) {
       @arrive(child, join(job.location, entry.name), entry.target)

@@ -167,6 +167,11 @@ test "a path that's found by going through a folder again has a line only if it'
   ]
 }
 
+test "a file isn't in doubt just because its folder was gone through again" {
+  outcome = walk([(1, "a", 2), (2, "f", 100)], [("r", 1), ("./r/a", 2)], 5)
+  expect outcome.doubts.map(doubt => doubt.route.path.utf8_lossy()) == ["./r/a"]
+}
+
 test "if a start is replaced, the old file's other name isn't the same as the new one" {
   expect walk([(1, "a", 101), (1, "b", 100), (1, "c", 101)], [("r", 1), ("r/a", 100)]).rows() == [
     ("r", :folder(:read)),

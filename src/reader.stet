@@ -177,8 +177,10 @@ pub fn Reader.judge(self, doubt: Doubt, edit real_paths: RealPaths) -> Verdict {
   }
 
   {
+    // A file can be saved between two looks, and pass its inode on, so the first look is repeated.
     if @id_now(doubt.route, edit real_paths) is some(id)
-        and @id_now(doubt.taken_for, edit real_paths) == id {
+        and @id_now(doubt.taken_for, edit real_paths) == id
+        and @id_now(doubt.route, edit real_paths) == id {
       return :same_object
     }
 

@@ -8,6 +8,7 @@ import io
 import system
 import unix { Stderr }
 import server/mailbox
+import ./doubts { Doubt }
 import ./listing { Job, Listing }
 import ./manifest { Line }
 import ./output
@@ -78,6 +79,11 @@ fn walk_folders(options: Options, skip: Skip) -> Outcome {
     every Registry.start_at(_, route, target) returned _ { result.has_noted(route, target) }
   }
 
+  // Every doubt gets a second look, and is reported if that finds a problem.
+  claim if succeeds {
+    every doubt in result.doubts { was_judged(doubt, result.findings) }
+  }
+
   claim if succeeds { (result.manifest is not none) == options.manifest }
   claim if succeeds { (result.trim is not none) == options.trim }
 
@@ -113,11 +119,38 @@ fn walk_folders(options: Options, skip: Skip) -> Outcome {
     job => disk.read(job),
   )
 
-  var real_paths = RealPaths.new()
-  outcome.settle(doubt => disk.judge(doubt, edit real_paths))
+  (reported, gone) = look_again(outcome.doubts, disk)
+  outcome.settle(reported, gone)
   prove every Registry.start_at(_, route, target) returned _ { outcome.has_noted(route, target) }
   if options.trim { outcome.plan_trim(starts) }
   outcome
+}
+
+// Returns what's to be reported of the doubts, and the paths of those that are gone.
+fn look_again(doubts: [Doubt], disk: Reader) -> (List<Finding>, List<List<u8>>) {
+  claim every doubt in doubts { was_judged(doubt, result.0) }
+
+  var reported = List<Finding>(), gone = List<List<u8>>(), real_paths = RealPaths.new()
+  for at, doubt in doubts {
+    invariant every done in doubts[..at] { was_judged(done, reported) }
+
+    match disk.judge(doubt, edit real_paths) {
+      :same_object => {}
+      :gone => gone.push(doubt.route.path)
+      :problem(problem) => reported.push(Finding { path: doubt.route.path, problem })
+    }
+  }
+
+  (reported, gone)
+}
+
+spec fn was_judged(doubt: Doubt, findings: [Finding]) -> Bool {
+  any Reader.judge(_, judged, _) returned verdict {
+    identical(judged, doubt)
+      and if verdict is :problem(problem) {
+        findings.has(Finding { path: doubt.route.path, problem })
+      }
+  }
 }
 
 spec fn list_text(paths: [List<u8>], ends_with_nul: Bool) -> [u8] {

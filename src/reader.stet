@@ -202,11 +202,18 @@ pub type RealPaths { of_folders: Map<List<u8>, List<u8>> = Map() }
 pub fn RealPaths.new() -> RealPaths { RealPaths {} }
 
 fn RealPaths.id_at(edit self, path: [u8], follow: Bool) -> ObjectId? {
+  claim every file_details.metadata(_, _) failed e {
+    e.reason is :invalid or (fails io.Error(cause) and cause == e)
+  }
+
   id_at(path, follow) catch io.Error { reason: :invalid, .. } {
     (folder, name) = folder_and_name(path)
 
-    // A path that's only long needn't be followed a name at a time.
-    found = metadata_below(folder, name) catch io.Error { reason: :invalid | :link, .. } { none }
+    // A path that's only long needn't be followed a name at a time. If this fails, that's tried.
+    found = file_details.metadata_in(open_folder(folder), system.decode_file_name(name)) catch _ {
+      none
+    }
+
     if found is some(stat) and not (follow and stat.kind is :link) { return id_of(stat) }
 
     real_folder = try @of_folder(folder)
@@ -224,6 +231,8 @@ fn RealPaths.id_at(edit self, path: [u8], follow: Bool) -> ObjectId? {
 
 // Goes on from the last folder on the way whose real path is known.
 fn RealPaths.of_folder(edit self, path: [u8]) -> List<u8>? {
+  claim every file_details.metadata(_, _) failed e { fails io.Error(cause) and cause == e }
+
   var done = path.size
   while done > 0 and not @of_folders.has(path[..done]) { done = path[..done].find_last('/') else 0 }
 
@@ -245,6 +254,8 @@ fn top_of(path: [u8]) -> List<u8> {
 
 // Follows a path from a real one. Returns none if it leads to nothing.
 fn real_path_from(from: [u8], path: [u8], edit links_left: Int) -> List<u8>? {
+  claim every file_details.metadata(_, _) failed e { fails io.Error(cause) and cause == e }
+
   var at: List<u8> = if path.starts_with("/") { ['/'] } else { from }
   for name in path.split('/') {
     if name.is_empty() or name == ".".bytes { continue }

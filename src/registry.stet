@@ -3,7 +3,7 @@
 // A folder can only be read once, so its path has to be final by then. The walk therefore goes in
 // rounds, each for the folders whose paths have the same number of components. A round begins when
 // the last one's listings are all in, since no better path to its folders can turn up after that.
-import ./doubts { Doubt, Verdict }
+import ./doubts { Doubt }
 import ./listing { Entry, Job, Listing, Problem, Target }
 import ./loops { Edge }
 import ./manifest { Manifest }
@@ -19,7 +19,7 @@ pub data Finding { path: List<u8>, problem: Problem }
 pub type Outcome {
   pub readonly paths: List<List<u8>>,
   pub readonly findings: List<Finding>,
-  pub readonly doubts: List<Doubt>,          // for `settle`
+  pub readonly doubts: List<Doubt>,          // for the caller to look at again
   pub readonly manifest: Manifest?,          // if the registry was asked for one
   pub readonly trim: Trim? = none,           // how to print the paths, if not whole
   pub readonly visited: ProofOnly<Visited>,  // as it was at the end
@@ -35,6 +35,9 @@ pub type Outcome {
   claim every i in 0..@paths.size {
     every j in 0..i { @paths[j] != @paths[i] }
   }
+
+  // No path gives way to another without a doubt.
+  claim @visited.is_covered_by(@doubts)
 
   // The manifest's listed paths are those of the list.
   claim if @manifest is some(made) {
@@ -58,29 +61,23 @@ fn Outcome.add_findings(edit self, more: [Finding]) {
   claim every finding in more { @findings.has(finding) }
   claim @paths == old @paths and identical(@visited, old @visited)
   claim identical(@manifest, old @manifest) and identical(@trim, old @trim)
+  claim identical(@doubts, old @doubts)
 
   @findings = in_order(@findings + more)
 }
 
-// Has each doubt judged, and corrects the report and the manifest. It also reports what only the
-// manifest couldn't read, such as a link's text.
-pub fn Outcome.settle(edit self, judge: fn(Doubt) -> Verdict) {
+// Corrects the report and the manifest after a second look at the doubts. It also reports what only
+// the manifest couldn't read, such as a link's text.
+pub fn Outcome.settle(edit self, reported: [Finding], gone: [List<u8>]) {
+  claim every finding in reported { @findings.has(finding) }
   claim every finding in old @findings { @findings.has(finding) }
   claim @paths == old @paths and identical(@visited, old @visited)
   claim (@manifest is none) == (old @manifest is none) and identical(@trim, old @trim)
+  claim identical(@doubts, old @doubts)
 
   // Each `unreadable` line has its reason in the report.
   claim if @manifest is some(settled) {
     every finding in settled.findings() { @findings.has(finding) }
-  }
-
-  var reported = List<Finding>(), gone = List<List<u8>>()
-  for doubt in @doubts {
-    match judge(doubt) {
-      :same_object => {}
-      :gone => gone.push(doubt.route.path)
-      :problem(problem) => reported.push(Finding { path: doubt.route.path, problem })
-    }
   }
 
   @add_findings(reported)

@@ -19,6 +19,14 @@ pub type Visited {
     if is_within(route.depth, @max_depth) { @best.get(id) is some(kept) and not route.beats(kept) }
   }
 
+  // Nor is any of its other paths forgotten.
+  claim every (id, route) in @offers {
+    if is_within(route.depth, @max_depth) {
+      @best.get(id)?.path == route.path
+        or any (other_id, other) in @beaten { other_id == id and other.path == route.path }
+    }
+  }
+
   // No path is made up, or given to another object.
   claim every id, route in @best { @offers.has((id, route)) }
 
@@ -74,8 +82,23 @@ pub fn Visited.claim_folder(edit self, id: ObjectId, depth: Size) -> Bool {
   @claimed.add(id)
 }
 
+// Returns true if each path that was offered within the limit is its object's listed one, or has a
+// doubt that names the listed one.
+pub spec fn Visited.is_covered_by(self, doubts: [Doubt]) -> Bool {
+  every (id, route) in @offers {
+    if is_within(route.depth, @max_depth) {
+      @best.get(id) is some(listed)
+        and (listed.path == route.path or any doubt in doubts {
+          doubt.route.path == route.path and doubt.taken_for.path == listed.path
+        })
+    }
+  }
+}
+
 // Returns each path that was taken for its object's listed one.
 pub fn Visited.doubts(self) -> List<Doubt> {
+  claim @is_covered_by(result)
+
   @beaten.map(((id, route)) => Doubt { route, taken_for: @best[id] })
 }
 

@@ -180,6 +180,22 @@ test "a run of slashes in a pattern counts as one" with scenarios {
   })
 }
 
+test "an escaped slash acts as a plain one, even if it's the first" with scenarios {
+  with_tree(["home/note", "home/cache/big", "home/docs/cache/x", "/srv/cache/page"], () => {
+    expect run_command(`-s '.\/home/cache' home`) == CommandResult {
+      stdout: "home\nhome/docs\nhome/docs/cache\nhome/docs/cache/x\nhome/note\n",
+    }
+
+    expect run_command(`-s '\/home/note' -s '.\/\/home\/docs\/cache' ./home`) == CommandResult {
+      stdout: "./home\n./home/cache\n./home/cache/big\n./home/docs\n./home/note\n",
+    }
+
+    for pattern in [`\/srv/cache`, `**\/cache`] {
+      expect run_command("-s '{pattern}' /srv") == CommandResult { stdout: "/srv\n" }
+    }
+  })
+}
+
 test "a pattern with a slash sees only the paths that are found" with scenarios {
   files = ["site/releases/v2/cache/page", "site/releases/v2/index"]
   with_tree(files, [("site/current", "releases/v2")], () => {

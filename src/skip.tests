@@ -17,8 +17,12 @@ table Slash     | text: Str {
   single        | "/"
   doubled       | "//"
   tripled       | "///"
+  escaped       | `\/`
   one_escaped   | `/\/`
+  first_escaped | `\//`
+  both_escaped  | `\/\/`
   one_in_braces | `{/,}/`
+  from_braces   | `{\/,\//}`
   around_braces | `/{,}/`
 }
 

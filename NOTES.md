@@ -21,7 +21,8 @@
 6. No path deeper than the limit is listed.
 7. No path is listed twice, whatever the starting folders and options. Where a link and what it leads
    to would have the same path, that path stands for both. Where their paths differ, both are listed.
-8. Doubling any slash in a pattern or a starting folder changes nothing about what's listed.
+8. Doubling any slash in a pattern or a starting folder, or escaping one in a pattern, changes nothing
+   about what's listed.
 9. No name that's still there when the walk ends is silently dropped, or called `same`, for one that
    leads to another object or is gone, whatever the change times show. Objects with one name cost no
    time or memory for this.

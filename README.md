@@ -41,8 +41,9 @@ stands for both the link and what it leads to.
 and otherwise against the whole path as it's printed without `-t`, as in `demo/a/*.o` or `**/a/*.o`. A
 leading `./` is ignored, on both. A leading `/` isn't: `/a/b` is only for absolute paths, `a/b` only
 for relative ones, and `**/a/b` for either. A run of slashes counts as one, even if braces bring them
-together, as in `{a/,c}/b`. A pattern that ends in a slash is refused. A pattern skips paths and not
-objects, so a file that a link also leads to can still be listed by that name.
+together, as in `{a/,c}/b`, and `\/` is a slash like any other. A pattern that ends in a slash is
+refused. A pattern skips paths and not objects, so a file that a link also leads to can still be listed
+by that name.
 
 A pattern with a slash sees only the paths that are found, which sets two limits. If `site/current`
 links to `releases/v2`, then `treewalk --follow site` reads that folder only as `site/current`, so:

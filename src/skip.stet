@@ -20,12 +20,13 @@ pub fn Skip.new(patterns: [Text]) -> Skip {
   skip
 }
 
-// Keeps only the first slash of each run. To a `glob.Pattern`, `\/` is a slash too.
+// Writes each run of slashes, escaped or not, as one plain slash.
 fn with_single_slashes(pattern: Str) -> Text {
-  var text = ""
+  var text = "", is_escaped = false
   for char in pattern.chars {
-    if char == '/' and text.ends_with(`/\`) { _ = text.pop() }
+    if char == '/' and is_escaped { _ = text.pop() }
     if char != '/' or not text.ends_with("/") { text.push_char(char) }
+    is_escaped = char == '\\' and not is_escaped
   }
 
   text
@@ -73,6 +74,8 @@ test "a pattern matches a name anywhere, or with a slash the whole path" {
 }
 
 expect Skip.new(["*.o"]).matches([0xff, '.', 'o'])
+expect Skip.new([`a\\/b`]).matches(`a\/b`)  // Here it's the backslash that's escaped.
+expect Skip.new([`a\\\/b`]).matches(`a\/b`)
 expect Skip.new(["build/"]) fails BadPattern { pattern: "build/", .. }
 expect Skip.new([`{!*,#*}`]).matches("r/!old")
 expect Skip.new([`{a/b,build/}`]) fails BadPattern { pattern: `{a/b,build/}`, .. }

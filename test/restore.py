@@ -53,7 +53,9 @@ def make_tree(rng):
     return folders + others
 
 
-def restore(lines, top):
+def restore(lines, top, source=lambda path: path):
+    """Restores below `top`. `source` says where a `file` line's bytes are kept."""
+
     def turn(path):
         kind, detail = lines[path]
         if kind == b"same" and lines[detail][0] != b"folder":
@@ -70,7 +72,7 @@ def restore(lines, top):
         if kind == b"folder":
             os.mkdir(to)
         elif kind == b"file":
-            shutil.copyfile(path, to)
+            shutil.copyfile(source(path), to)
         elif kind == b"special":
             os.mkfifo(to)
         elif kind in LINK_KINDS:
@@ -127,6 +129,21 @@ def check_tree(rng):
     above = [place(start[:at]) for start in starts for at in range(2, len(start)) if start[at] == ord("/")]
     check_lines(lines, b"copy/", followed, above)
 
+
+def check_overlapping_starts(file, *arguments):
+    os.makedirs(os.path.dirname(b"snap/" + file))
+    with open(b"snap/" + file, "wb") as opened:
+        opened.write(b"photo")
+    lines = manifest("-t", *arguments)
+    restore(lines, b"copy/", lambda _: b"snap/" + file)
+    check_lines(lines, b"copy/")
+    assert os.path.getsize(b"copy/" + file) == 5
+    shutil.rmtree("snap")
+    shutil.rmtree("copy")
+
+
+check_overlapping_starts(b"home/data/photo", "-d", "1", "snap/home", "./snap/home/data")
+check_overlapping_starts(b"home/data/old/scans/p", "snap/home", "./snap/home/data", "./snap/home/data/old/scans")
 
 for seed in [*range(300), 2864]:
     os.mkdir("tree")

@@ -70,7 +70,7 @@ def restore(lines, top, source=lambda path: path):
         made.add(path)
         os.makedirs(os.path.dirname(to), exist_ok=True)
         if kind == b"folder":
-            os.mkdir(to)
+            os.makedirs(to, exist_ok=True)
         elif kind == b"file":
             shutil.copyfile(source(path), to)
         elif kind == b"special":
@@ -130,6 +130,45 @@ def check_tree(rng):
     check_lines(lines, b"copy/", followed, above)
 
 
+def untrue_lines(lines, top):
+    """Returns the kinds and details of the lines that aren't true of the tree at `top`."""
+    untrue = set()
+    for path, (kind, detail) in lines.items():
+        named = detail if kind == b"same" else path
+        try:
+            check_lines({path: (kind, detail), named: lines[named]}, top)
+        except (AssertionError, OSError):
+            untrue.add((kind, *lines[named]))
+    return untrue
+
+
+def check_trimmed(rng):
+    """Checks that what comes back from a manifest also comes back from the trimmed one."""
+    # A link with a second name may lead up and out of the tree, so there's nothing near it.
+    os.makedirs("up/" * 10)
+    os.chdir("up/" * 10)
+    paths = [path[2:] or b"../r" for path in make_tree(rng)]
+    os.chdir("r")
+    folders = [path for path in paths if os.path.isdir(path)]
+    for _ in range(5):
+        spell = lambda path: rng.choice([b"", b"./", b"../r/", os.getcwdb() + b"/"]) + path
+        starts = [spell(rng.choice(rng.choice([folders, folders, paths]))) for _ in range(rng.randrange(2, 5))]
+        starts = list({os.path.basename(start): start for start in starts}.values())
+        options = rng.choice([[], ["-L"]]) + rng.choice([[], ["-d", str(rng.randrange(4))]])
+        whole, trimmed = manifest(*options, "--", *starts), manifest("-t", *options, "--", *starts)
+
+        # No two files have the same size.
+        files = {detail: path for path, (kind, detail) in whole.items() if kind == b"file"}
+        assert sorted(files) == sorted(detail for kind, detail in trimmed.values() if kind == b"file")
+        os.mkdir("../copy")
+        restore(whole, b"../copy/whole/top/")
+        restore(trimmed, b"../copy/trimmed/top/", lambda path: files[trimmed[path][1]])
+        lost = untrue_lines(trimmed, b"../copy/trimmed/top/") - untrue_lines(whole, b"../copy/whole/top/")
+        assert not lost, (options, starts, lost)
+        shutil.rmtree("../copy")
+    os.chdir("../" * 11)
+
+
 def check_overlapping_starts(file, *arguments):
     os.makedirs(os.path.dirname(b"snap/" + file))
     with open(b"snap/" + file, "wb") as opened:
@@ -145,13 +184,14 @@ def check_overlapping_starts(file, *arguments):
 check_overlapping_starts(b"home/data/photo", "-d", "1", "snap/home", "./snap/home/data")
 check_overlapping_starts(b"home/data/old/scans/p", "snap/home", "./snap/home/data", "./snap/home/data/old/scans")
 
-for seed in [*range(300), 2864]:
+trees = [(check_tree, seed) for seed in [*range(300), 2864]] + [(check_trimmed, seed) for seed in range(100)]
+for check, seed in trees:
     os.mkdir("tree")
     os.chdir("tree")
     try:
-        check_tree(random.Random(seed))
+        check(random.Random(seed))
     except Exception:
-        print(f"failed on tree {seed}")
+        print(f"{check.__name__} failed on tree {seed}")
         raise
     os.chdir("..")
     shutil.rmtree("tree")

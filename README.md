@@ -128,12 +128,15 @@ but give what was restored at DETAIL another name:
   a symbolic link, which the manifest doesn't tell apart.
 
 Starting folders that overlap can give one name two lines, as `./home` and `home`, or put lines below
-a link or a `same`. So make any missing parent folders, leave alone a PATH that's already there, and
-go in this order, which never writes through a link's own text:
-1. `folder`, `file`, `special`, and `same` for a folder. Take the paths with the fewest components
-   first, and among those the `same` lines last.
-2. `link`, `broken` and `cycle`.
-3. The other `same` lines. If DETAIL is a `link` whose place was taken, make a link with its text.
+a link or a `same`. So work out `.` and `..` from each path's text, put it below the restore's folder,
+leave alone a PATH that's already there, and go in this order. It works with `-t` or without, and never
+writes through a link's own text.
+1. Make the folders: each `same` for a folder, each `folder`, and the parent of every other line. Before
+   each, make the one above it in the same way, and before a `same`, its DETAIL too. A `same` is a
+   plain folder if a `folder` line has its place, or if its DETAIL can't be made without it.
+2. `file` and `special`.
+3. `link`, `broken` and `cycle`.
+4. The other `same` lines. If DETAIL is a `link` whose place was taken, make a link with its text.
 
 `restore` in test/restore.py does this.
 

@@ -56,33 +56,51 @@ def make_tree(rng):
 def restore(lines, top, source=lambda path: path):
     """Restores below `top`. `source` says where a `file` line's bytes are kept."""
 
-    def turn(path):
-        kind, detail = lines[path]
-        if kind == b"same" and lines[detail][0] != b"folder":
-            return (2,)
-        return (1,) if kind in LINK_KINDS else (0, path.count(b"/"), kind == b"same")
+    def at(path):
+        return os.path.normpath(top + path)
+
+    def paths_of(*kinds):
+        return [path for path in lines if lines[path][0] in kinds]
+
+    def make_folder(to):
+        if not to or os.path.lexists(to):
+            return
+        make_folder(os.path.dirname(to))
+        # Once it's taken from `aliases`, a DETAIL that has to wait for it makes it a plain folder.
+        if detail := aliases.pop(to, None):
+            make_folder(detail)
+        if os.path.lexists(to):
+            return
+        if detail:
+            subprocess.run(["ln", "-sr", detail, to], check=True)
+        else:
+            os.mkdir(to)
+
+    folders = [at(path) for path in paths_of(b"folder")]
+    same = {path: lines[path][1] for path in paths_of(b"same")}
+    aliases = {at(path): at(detail) for path, detail in same.items() if lines[detail][0] == b"folder"}
+    for to in folders:
+        aliases.pop(to, None)
+    others = paths_of(b"file", b"special") + paths_of(*LINK_KINDS) + list(same)
+    for to in [*aliases, *folders] + [os.path.dirname(at(path)) for path in others]:
+        make_folder(to)
 
     made = set()
-    for path in sorted(lines, key=turn):
-        (kind, detail), to = lines[path], top + path
-        if kind == b"unreadable" or os.path.lexists(to):
+    for path in others:
+        (kind, detail), to = lines[path], at(path)
+        if os.path.lexists(to):
             continue
         made.add(path)
-        os.makedirs(os.path.dirname(to), exist_ok=True)
-        if kind == b"folder":
-            os.makedirs(to, exist_ok=True)
-        elif kind == b"file":
+        if kind == b"file":
             shutil.copyfile(source(path), to)
         elif kind == b"special":
             os.mkfifo(to)
         elif kind in LINK_KINDS:
             os.symlink(detail, to)
-        elif lines[detail][0] == b"folder":
-            subprocess.run(["ln", "-sr", top + detail, to], check=True)
         elif lines[detail][0] == b"link" and detail not in made:
             os.symlink(lines[detail][1], to)
         else:
-            subprocess.run(["ln", "-P", top + detail, to], check=True)
+            subprocess.run(["ln", "-P", at(detail), to], check=True)
 
 
 def place(path):

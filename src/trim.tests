@@ -151,6 +151,46 @@ test "a same line's detail is trimmed, but never a link's text" with scenarios {
   })
 }
 
+test "a start stays whole if trimming would put two objects in one place" with scenarios {
+  files = [("old/home/note", "before"), ("home/note", "mine"), ("home/sub/s", "s")]
+  with_tree(files + [("snap/etc/hosts", "h")], () => {
+    expect run_command("-t -m old/home home/.") == printed(
+      "folder home/. read; file home/./note 4; folder home/./sub read; file home/./sub/s 1; "
+        + "folder old/home read; file old/home/note 6"
+    )
+
+    expect run_command("-t home/sub/.. old/home") == printed(
+      "home/sub/..; home/sub/../note; home/sub/../sub; home/sub/../sub/s; old/home; old/home/note"
+    )
+
+    expect run_command("-t ./home/. old/home snap/etc") == printed(
+      "./home/.; ./home/./note; ./home/./sub; ./home/./sub/s; etc; etc/hosts; old/home; "
+        + "old/home/note"
+    )
+  })
+}
+
+test "it's a clash with `.` only if that has the same name in it" with scenarios {
+  with_tree([("/old/home/note", "before"), ("home/note", "mine")], () => {
+    expect run_command("-t . ../old/home")
+      == printed(".; ../old/home; ../old/home/note; ./home; ./home/note")
+    expect run_command("-t -s home . ../old/home") == printed(".; home; home/note")
+  })
+}
+
+test "a start doesn't count for a path that has `..` after it" with scenarios {
+  with_tree([("snap/home/data/photo", "p"), ("mnt/disk/d", "dd"), ("snap/etc/hosts", "h")], () => {
+    home = "home; home/data; home/data/photo"
+    expect run_command("-t snap/home snap/home/../../mnt/disk") == printed("disk; disk/d; {home}")
+    expect run_command("-t snap/home snap/home/../../mnt/disk/.")
+      == printed("{home}; snap/home/../../mnt/disk/.; snap/home/../../mnt/disk/./d")
+    expect run_command("-t -m snap/home/../etc snap/home") == printed(
+      "folder etc read; file etc/hosts 1; folder home read; folder home/data read; "
+        + "file home/data/photo 1"
+    )
+  })
+}
+
 test "folders with one last name are never merged, and spellings of one folder are" with scenarios {
   with_tree([("a/home/x", "1"), ("b/home/x", "22"), ("zone/etc", "")], () => {
     expect run_command("-t a/home b/home zone/etc")

@@ -110,6 +110,9 @@ pub fn Trim.apply(self, path: [u8]) -> [u8] {
   claim names(path) == names(path[..path.size - result.size]) + names(result)
   claim if not names(path).is_empty() { not names(result).is_empty() }
 
+  // What's left has no `..`, so it can't climb out of the folder that it's restored into.
+  claim if result.size < path.size { not result.parts('/').has("..".bytes) }
+
   start = @start_of(path) else return path
   if not has_own_name(start) or @kept_whole.has(start) { return path }
   cut = last_name_at(start)

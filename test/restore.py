@@ -160,20 +160,30 @@ def untrue_lines(lines, top):
     return untrue
 
 
+def spell(rng, path):
+    """Returns one of the ways to name this path, or the folder that holds it."""
+    real_folders = [name for name in sorted(os.listdir(b".")) if stat.S_ISDIR(os.lstat(name).st_mode)]
+    detour = [rng.choice(real_folders) + b"/../"] if real_folders else []
+    before = rng.choice([b"", b"", b"./", b"../r/", os.getcwdb() + b"/", *detour])
+    can_go_up = path != b"." and stat.S_ISDIR(os.lstat(path).st_mode)
+    return before + path + rng.choice([b"", b"", b"", b"/.", b"/.." if can_go_up else b""])
+
+
 def check_trimmed(rng):
     """Checks that what comes back from a manifest also comes back from the trimmed one."""
     # A link with a second name may lead up and out of the tree, so there's nothing near it.
     os.makedirs("up/" * 10)
     os.chdir("up/" * 10)
-    paths = [path[2:] or b"../r" for path in make_tree(rng)]
+    paths = [path[2:] or b"." for path in make_tree(rng)]
     os.chdir("r")
     folders = [path for path in paths if os.path.isdir(path)]
     for _ in range(5):
-        spell = lambda path: rng.choice([b"", b"./", b"../r/", os.getcwdb() + b"/"]) + path
-        starts = [spell(rng.choice(rng.choice([folders, folders, paths]))) for _ in range(rng.randrange(2, 5))]
-        starts = list({os.path.basename(start): start for start in starts}.values())
+        starts = [spell(rng, rng.choice(rng.choice([folders, folders, paths]))) for _ in range(rng.randrange(2, 5))]
         options = rng.choice([[], ["-L"]]) + rng.choice([[], ["-d", str(rng.randrange(4))]])
         whole, trimmed = manifest(*options, "--", *starts), manifest("-t", *options, "--", *starts)
+
+        # Only a path that stays whole may lead out of the restore's folder.
+        assert all(path in whole for path in trimmed if os.path.normpath(path).startswith(b"..")), starts
 
         # No two files have the same size.
         files = {detail: path for path, (kind, detail) in whole.items() if kind == b"file"}

@@ -34,8 +34,9 @@
     readers are scheduled.
 13. `-m` changes the report and the exit code only by a `can't read` for an `unreadable` line. Without
     `-m`, the manifest costs no call on the disk and no memory.
-14. Trimming only takes whole names off the front of a path, and never its last one. The rules above
-    hold with it too, and 3, 6 and the patterns go by whole paths.
+14. Trimming only takes whole names off the front of a path, never its last one, and leaves no `..`
+    in a path that it shortens. The rules above hold with it too, and 3, 6 and the patterns go by
+    whole paths.
 15. Without `--trim`, trimming costs no time and no memory.
 
 ## Other rules

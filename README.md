@@ -154,6 +154,8 @@ it. So the manifests of `snap/monday/home` and `snap/tuesday/home` can be compar
   never changed, and the report keeps whole paths, so that what it names can be found.
 - Lines are sorted, and paths are quoted, as they stand after trimming.
 - If a path begins with several starting folders, name for name, the shortest of them counts.
+  One doesn't count for a path that has `..` after it, so `-t snap/home snap/home/../../mnt/disk`
+  prints `home` and `disk`.
 - Nothing is trimmed for a starting folder that's `/`, or whose last name is `.` or `..`. One that's a
   file, or is missing, is trimmed like any other.
 - The walk is the same. Patterns, and the choice of each object's path, go by whole paths.

@@ -125,26 +125,30 @@ pub fn Trim.apply(self, path: [u8]) -> [u8] {
   path[cut..]
 }
 
-// Returns the shortest starting folder that the path begins with, name for name.
+// Returns the shortest starting folder that the path begins with, name for name, and that has no
+// `..` after it.
 fn Trim.start_of(self, path: [u8]) -> [u8]? {
-  claim if result is some(start) { @starts.has(start) and begins_with(path, start) }
+  claim if result is some(start) { @starts.has(start) and counts_for(path, start) }
   claim every other in @starts {
-    if begins_with(path, other) { result is some(start) and start.size <= other.size }
+    if counts_for(path, other) { result is some(start) and start.size <= other.size }
   }
 
   for at in 0..path.size {
     end = at + 1
     is_boundary = end == path.size or path[end] == '/' or (end == 1 and path[0] == '/')
-    if is_boundary and @starts.has(path[..end]) { return path[..end] }
+    if is_boundary and @starts.has(path[..end]) and not path[end..].split('/').has("..".bytes) {
+      return path[..end]
+    }
   }
 
   none
 }
 
-spec fn begins_with(path: [u8], start: [u8]) -> Bool {
+spec fn counts_for(path: [u8], start: [u8]) -> Bool {
   not start.is_empty()
     and start.is_prefix_of(path)
     and (start.size == path.size or path[start.size] == '/' or start == ['/'])
+    and not path[start.size..].parts('/').has("..".bytes)
 }
 
 fn last_name_at(path: [u8]) -> Size {

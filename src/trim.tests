@@ -20,7 +20,9 @@ test "the shortest start counts, name for name" {
   expect trimmed(["a", "/a/b"], "/a/b/c") == "b/c"
   expect trimmed(["a", "./a/b"], "./a/b/c") == "b/c"
   expect trimmed(["/", "", "a/b"], "a/b/c") == "b/c"
-  expect trimmed(["a/b", "a/b/.."], "a/b/../c") == "b/../c"
+  expect trimmed(["a/b", "a/b/.."], "a/b/../c") == "a/b/../c"
+  expect trimmed(["a/b", "a/b/../c", "a/b/../c/d"], "a/b/../c/d") == "c/d"
+  expect trimmed(["/", "/../a"], "/../a/..b") == "a/..b"
 }
 
 test "nothing is trimmed for the top, or for a start that ends in dots" {
@@ -170,11 +172,12 @@ test "a start stays whole if trimming would put two objects in one place" with s
   })
 }
 
+// The simulated machine has a folder `data` of its own.
 test "it's a clash with `.` only if that has the same name in it" with scenarios {
   with_tree([("/old/home/note", "before"), ("home/note", "mine")], () => {
-    expect run_command("-t . ../old/home")
+    expect run_command("-t -s data . ../old/home")
       == printed(".; ../old/home; ../old/home/note; ./home; ./home/note")
-    expect run_command("-t -s home . ../old/home") == printed(".; home; home/note")
+    expect run_command("-t -s data -s home . ../old/home") == printed(".; home; home/note")
   })
 }
 

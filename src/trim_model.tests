@@ -14,7 +14,12 @@ table Spelling | before: Str | after: Str {
 data Whole { starts: List<(Text, End)>, list: CommandResult, manifest: CommandResult }
 
 fn Whole.shortest_start(self, path: Str) -> (Text, End) {
-  @starts.filter(start => "{path}/".starts_with("{start.0}/")).min_by(start => start.0.size)
+  @starts
+      .filter(
+        start => "{path}/".strip_prefix("{start.0}/") is some(rest)
+          and not rest.split('/').has("..")
+      )
+      .min_by(start => start.0.size)
     else panic("a path has no start")
 }
 

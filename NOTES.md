@@ -1,12 +1,7 @@
 # Notes
 
 ## Open questions
-- What should `--trim` do when two starting folders have the same last name, as in `-t a/home b/home`?
-  Trimming both would print `home` twice, or hide one folder behind the other, against rules 2, 7, 10
-  and 11. So those starts keep their whole paths, with no message, and the rest are trimmed. Refusing
-  the command line would keep the rules too.
-- Should `-t . ../old/home` keep `../old/home` whole? It prints `./home` and `home`, as the ticket
-  says. Those are two paths, so no rule is broken, but a restore puts them in one place.
+None.
 
 ## Rules that must always hold
 1. No file or folder is listed twice, however many names it has.
@@ -37,7 +32,9 @@
 14. Trimming only takes whole names off the front of a path, never its last one, and leaves no `..`
     in a path that it shortens. The rules above hold with it too, and 3, 6 and the patterns go by
     whole paths.
-15. Without `--trim`, trimming costs no time and no memory.
+15. A manifest that restores without `--trim` restores with it: every file comes back, and trimming
+    sends none out of the restore's folder.
+16. Without `--trim`, trimming costs no time and no memory.
 
 ## Other rules
 - Components are the names in the whole path before any trimming, including those of the starting
@@ -75,6 +72,12 @@
 - If trimmed starting folders share a last name but not an object, and just one of them is in the list,
   that one is trimmed and the others stay whole. A missing one shares an object with no other.
 - Starting folders with the same last name and the same object are trimmed to one path, and share its
-  lines. They stay whole if two paths of the list would become one, as a link and its target can.
+  lines. They stay whole if two paths of the list would become one, or if they'd bring a link and its
+  target to one place from two.
 - A starting folder also stays whole if its last name is the first name of one that stays whole for a
   clash. So it does if a start below it would be trimmed to a path at or below one that ends in `.` or `..`.
+- For a clash, an absolute path's place is below the restore's folder, so `/srv/.` keeps `/old/srv` whole.
+  Every name that the walk met counts, even without `-m`, unless it's unreadable.
+- A starting folder stays whole if trimming would put something where another start's path passes
+  through, as the file `old/home` would for `home/sub/.`. That doesn't go for a folder that's listed and
+  read at that place, or for the very folder that's passed through, if no `..` comes after it.

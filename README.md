@@ -131,9 +131,9 @@ Starting folders that overlap can give one name two lines, as `./home` and `home
 a link or a `same`. So work out `.` and `..` from each path's text, put it below the restore's folder,
 leave alone a PATH that's already there, and go in this order. It works with `-t` or without, and never
 writes through a link's own text.
-1. Make the folders: each `same` for a folder, each `folder`, and the parent of every other line. Before
-   each, make the one above it in the same way, and before a `same`, its DETAIL too. A `same` is a
-   plain folder if a `folder` line has its place, or if its DETAIL can't be made without it.
+1. Make the restore's folder, and then each `same` for a folder, each `folder`, and the parent of every
+   other line. Before each, make the one above it in the same way, and before a `same`, its DETAIL too.
+   A `same` is a plain folder if a `folder` line has its place, or if its DETAIL can't be made without it.
 2. `file` and `special`.
 3. `link`, `broken` and `cycle`.
 4. The other `same` lines. If DETAIL is a `link` whose place was taken, make a link with its text.
@@ -163,7 +163,11 @@ it. So the manifests of `snap/monday/home` and `snap/tuesday/home` can be compar
 **Starting folders that would clash keep their whole paths,** since no path may be printed twice and
 nothing may be left out. `-t a/home b/home zone/etc` prints `a/home`, `b/home` and `etc`, with what's
 below them, and gives no warning. Two spellings of one folder, as in `-t snap/home ./snap/home`, are
-both trimmed to `home` and share its lines. NOTES.md has the rarer cases.
+both trimmed to `home` and share its lines.
+
+It's also a clash if trimming would bring two objects to one place, with `.` and `..` worked out from
+each path's text. So `old/home` stays whole beside `home/.` or `home/sub/..`, and beside `.` if that has
+its own `home`. NOTES.md has the rarer cases.
 
 ## What's proved, and what's tested
 The proofs are about runs that end, and that don't panic. These limits apply to all of them:

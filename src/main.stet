@@ -96,7 +96,8 @@ fn walk_folders(options: Options, skip: Skip) -> Outcome {
     }
   }
 
-  var registry = Registry.new(options.max_depth, skip, options.manifest)
+  watched = if options.trim { names_in(options.folders) } else { Set() }
+  var registry = Registry.new(options.max_depth, skip, options.manifest, watched)
   var starts = List<Start>()  // only for trimming
   for folder in options.folders {
     invariant every Registry.start_at(_, started, target) returned _ {
@@ -106,7 +107,8 @@ fn walk_folders(options: Options, skip: Skip) -> Outcome {
     route = Route.start(system.raw_name_bytes(folder.text()))
     found = reader.look_up_start(route.path, options.manifest)
     if options.trim {
-      starts.push(Start { path: route.path, object: found.object() })
+      way = trim.way_to(route.path).map(path => (path, reader.look_up_start(path).object()))
+      starts.push(Start { path: route.path, object: found.object(), way })
     }
 
     registry.start_at(route, found)
@@ -124,6 +126,14 @@ fn walk_folders(options: Options, skip: Skip) -> Outcome {
   prove every Registry.start_at(_, route, target) returned _ { outcome.has_noted(route, target) }
   if options.trim { outcome.plan_trim(starts) }
   outcome
+}
+
+fn names_in(folders: [cli.File]) -> Set<List<u8>> {
+  Set.of(
+    folders.flat_map(
+      folder => system.raw_name_bytes(folder.text()).split('/').map(name => copy name)
+    )
+  )
 }
 
 // Returns what's to be reported of the doubts, and the paths of those that are gone.

@@ -10,7 +10,7 @@ import ./manifest { Manifest }
 import ./route { Route, join }
 import ./sightings { Sightings }
 import ./skip { Skip }
-import ./trim { Start, Trim }
+import ./trim { Met, Start, Trim, last_name }
 import ./visited { ObjectId, Visited, is_within }
 
 pub data Finding { path: List<u8>, problem: Problem }
@@ -21,6 +21,7 @@ pub type Outcome {
   pub readonly findings: List<Finding>,
   pub readonly doubts: List<Doubt>,          // for the caller to look at again
   pub readonly manifest: Manifest?,          // if the registry was asked for one
+  met: List<Met>,                            // for `plan_trim`
   pub readonly trim: Trim? = none,           // how to print the paths, if not whole
   pub readonly visited: ProofOnly<Visited>,  // as it was at the end
 }
@@ -89,7 +90,7 @@ pub fn Outcome.settle(edit self, reported: [Finding], gone: [List<u8>]) {
 }
 
 // Decides how the list and the manifest are to be trimmed. Their own paths stay whole.
-pub fn Outcome.plan_trim(edit self, starts: [Start]) { @trim = Trim.new(starts, @paths) }
+pub fn Outcome.plan_trim(edit self, starts: [Start]) { @trim = Trim.new(starts, @paths, @met) }
 
 fn in_order(findings: [Finding]) -> List<Finding> {
   claim every finding in findings { result.has(finding) }
@@ -110,9 +111,12 @@ pub type Registry {
   jobs_out: Size = 0,
   pub readonly findings: List<Finding> = [],
   edges: List<Edge> = [],
-  kept: Map<ObjectId, Kept> = Map(),      // only under a depth limit, for `revisit`
+  kept: Map<ObjectId, Kept> = Map(),  // only under a depth limit, for `revisit`
   detours: Map<ObjectId, Route> = Map(),  // a folder's last way in, if that isn't its listed path
+  read_by: Map<ObjectId, List<u8>> = Map(),  // likewise, the path that its entries were read under
   detour_doubts: List<Doubt> = [],
+  watched: Set<List<u8>>,  // only for trimming: the names in the starts' paths
+  met: List<(List<u8>, Target)> = [],  // the paths that end in one of those
   pub readonly sightings: Sightings?,  // only for a manifest
   pub readonly given: ProofOnly<List<ObjectId>> = proof_only([]),  // the folders of all jobs so far
   pub readonly folders_found: ProofOnly<List<(ObjectId, Size)>> = proof_only([]),  // with depths
@@ -164,12 +168,13 @@ pub fn Registry.new(
   max_depth: Size?,
   take skip: Skip = Skip.new_empty(),
   makes_manifest: Bool = false,
+  take watched: Set<List<u8>> = Set(),
 ) -> Registry {
   claim result.visited.max_depth == max_depth and result.given.is_empty()
   claim (result.sightings is not none) == makes_manifest
 
   sightings = if makes_manifest { some(Sightings.new()) } else { none }
-  Registry { visited: Visited.new(max_depth), skip, sightings }
+  Registry { visited: Visited.new(max_depth), skip, watched, sightings }
 }
 
 // Call this for every starting folder before asking for a job.
@@ -182,6 +187,10 @@ pub fn Registry.start_at(edit self, route: Route, target: Target) {
 
 fn Registry.arrive(edit self, take route: Route, location: [u8], target: Target) {
   claim @has_noted(old route, target)
+
+  if not @watched.is_empty() and @watched.has(last_name(route.path)) {
+    @met.push((route.path, target))
+  }
 
   if edit @sightings is some(seen) and target.object() is some(id) {
     seen.note_offer(id, route, target, @visited)
@@ -304,6 +313,9 @@ pub fn Registry.record(edit self, listing: Listing) {
   if @visited.max_depth is not none {
     @kept[listing.job.id] = Kept { entries: listing.entries, depth: route.depth }
     @note_way_in(listing.job)
+    if @detours.has(listing.job.id) and not listing.entries.is_empty() {
+      @read_by[listing.job.id] = route.path
+    }
   }
 }
 
@@ -327,6 +339,11 @@ fn Registry.loop_findings(self) -> List<Finding> {
   })
 }
 
+fn Registry.folder_paths(self, target: Target) -> List<List<u8>> {
+  :folder(id, _) = target else return []
+  [@visited.best[id].path, @read_by.get(id) else @visited.best[id].path]
+}
+
 pub fn Registry.outcome(self) -> Outcome {
   require @is_finished()
 
@@ -339,6 +356,7 @@ pub fn Registry.outcome(self) -> Outcome {
     findings: in_order(@findings + @loop_findings()),
     doubts: @visited.doubts() + @detour_doubts,
     manifest: @sightings.map(seen => Manifest.new(seen, @visited)),
+    met: @met.map(((path, target)) => Met { path, target, folder_paths: @folder_paths(target) }),
     visited: proof_only(@visited),
   }
 }

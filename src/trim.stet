@@ -1,17 +1,37 @@
 // Takes the way to a starting folder off the front of its paths.
 //
 // Trimming `a/home` and `b/home` would give two folders one path. Starts that clash like that keep
-// their whole paths. Only the starts and the list decide it, so the manifest agrees with the list.
+// their whole paths. It's decided in the same way with a manifest and without, so the two agree.
+import ./listing { Target }
+import ./places { Mark, Places, Thing, place_of }
 import ./route { names, names_join }
 import ./visited { ObjectId }
 
 // A starting folder, with no doubled or trailing slash, and what it led to, if anything.
-pub data Start { path: List<u8>, object: ObjectId? }
+pub data Start {
+  path: List<u8>,
+  object: ObjectId?,
+  way: List<(List<u8>, ObjectId?)> = [],  // the same for each folder that its path passes through
+}
+
+// Returns the folders that a path passes through.
+pub fn way_to(path: [u8]) -> List<List<u8>> {
+  var way = List<List<u8>>()
+  for at in 1..path.size {
+    if path[at] == '/' { way.push(path[..at]) }
+  }
+
+  way
+}
+
+// A name that the walk met. For a folder, `folder_paths` has the paths that it's listed and read
+// by.
+pub data Met { path: List<u8>, target: Target, folder_paths: List<List<u8>> }
 
 pub type Trim { starts: Set<List<u8>>, kept_whole: Set<List<u8>> = Set() }
 
-// `list` is the walk's list.
-pub fn Trim.new(starts: [Start], list: [List<u8>]) -> Trim {
+// `list` is the walk's list, and `met` has each name that's also a name in some start's path.
+pub fn Trim.new(starts: [Start], list: [List<u8>], met: [Met] = []) -> Trim {
   proved require every i in 1..list.size { list[i - 1] < list[i] }
   claim result.keeps_apart(list)
 
@@ -34,16 +54,97 @@ pub fn Trim.new(starts: [Start], list: [List<u8>]) -> Trim {
     for start in giving_way(namesakes, list) { trim.keep_whole(start, edit taken) }
   }
 
+  _ = trim.give_up(edit taken, edit by_name)
+  groups = trim.group_by_start(starts, met)
+  places = trim.places(groups)
+  var unchecked = groups.keys()
   loop {
-    while taken.pop() is some(name) {
-      for start in by_name.swap_remove(name) else [] { trim.keep_whole(start, edit taken) }
+    // Once a start stays whole, its paths have other places, and may clash there.
+    while not unchecked.is_empty() {
+      for start in unchecked {
+        for mark in trim.marks(start, groups.get(start) else continue) {
+          if places.clashes_with(mark) { taken.push(first_name(place_of(mark.printed))) }
+        }
+      }
+
+      unchecked = trim.give_up(edit taken, edit by_name)
     }
 
     // Two spellings of one folder can still list two objects by one name: a link and its target.
     repeats = trim.repeats(list)
     if repeats.is_empty() { return trim }
     for path in repeats { taken.push(first_name(path)) }
+    unchecked = trim.give_up(edit taken, edit by_name)
   }
+}
+
+// Keeps whole each start that would be trimmed to a name that's taken, and returns those starts.
+fn Trim.give_up(
+  edit self,
+  edit taken: List<List<u8>>,
+  edit by_name: Map<List<u8>, List<Start>>,
+) -> List<List<u8>> {
+  var given_up = List<List<u8>>()
+  while taken.pop() is some(name) {
+    for start in by_name.swap_remove(name) else [] {
+      @keep_whole(start, edit taken)
+      given_up.push(start.path)
+    }
+  }
+
+  given_up
+}
+
+// What goes with one start that counts: the names met, and the ways to it and to starts below it.
+data Group { met: List<Met> = [], ways: List<(List<u8>, ObjectId?)> = [] }
+
+fn Trim.group_by_start(self, starts: [Start], met: [Met]) -> Map<List<u8>, Group> {
+  var groups = Map<List<u8>, Group>()
+  for name in met {
+    // Only an empty path has no start.
+    groups.get_or_insert(@start_of(name.path) else continue, Group {}).met.push(name)
+  }
+
+  for start in starts {
+    if start.object is none { continue }  // Nothing is restored for it.
+    edit group =
+      groups.get_or_insert(@start_of(start.path) else panic("a path has a start"), Group {})
+    for (path, object) in start.way {
+      // After a link, `..` leaves the folder that the text stays in, so it may bring in anything.
+      group.ways.push((path, if has_climb(start.path[path.size..]) { none } else { object }))
+    }
+  }
+
+  groups
+}
+
+fn Trim.places(self, groups: Map<List<u8>, Group>) -> Places {
+  var places = Places.new()
+  for start, group in groups {
+    if not has_own_name(start) or @kept_whole.has(start) { continue }
+    for mark in @marks(start, group) { places.add(mark) }
+  }
+
+  places
+}
+
+// Returns what a restore would put where for this start, as things stand.
+fn Trim.marks(self, start: [u8], group: Group) -> List<Mark> {
+  cut = start.size - @apply(start).size
+  ways = group.ways.filter(way => way.0.size > cut)
+  ways.map(((whole, object)) => Mark { thing: :way(object), whole, printed: whole[cut..] })
+    + group.met.filter_map(name => {
+      Mark { thing: try @thing_for(name), whole: name.path, printed: name.path[cut..] }
+    })
+}
+
+fn Trim.thing_for(self, name: Met) -> Thing? {
+  if name.target is :problem(:broken_link(_) | :link_cycle(_)) { return :dead_link }
+  id = try name.target.object()
+  place = place_of(@apply(name.path))
+  is_plain =
+    name.target is :folder(_, _) and name.folder_paths.all(path => place_of(@apply(path)) == place)
+  if is_plain { :plain_folder(id) } else { :object(id) }
 }
 
 // Returns the paths that the trimmed list would have twice.
@@ -136,7 +237,7 @@ fn Trim.start_of(self, path: [u8]) -> [u8]? {
   for at in 0..path.size {
     end = at + 1
     is_boundary = end == path.size or path[end] == '/' or (end == 1 and path[0] == '/')
-    if is_boundary and @starts.has(path[..end]) and not path[end..].split('/').has("..".bytes) {
+    if is_boundary and @starts.has(path[..end]) and not has_climb(path[end..]) {
       return path[..end]
     }
   }
@@ -151,13 +252,15 @@ spec fn counts_for(path: [u8], start: [u8]) -> Bool {
     and not path[start.size..].parts('/').has("..".bytes)
 }
 
+fn has_climb(path: [u8]) -> Bool { path.split('/').has("..".bytes) }
+
 fn last_name_at(path: [u8]) -> Size {
   if path.find_last('/') is some(slash) { slash + 1 } else { 0 }
 }
 
-fn last_name(path: [u8]) -> [u8] { path[last_name_at(path)..] }
+pub fn last_name(path: [u8]) -> [u8] { path[last_name_at(path)..] }
 
-// This is empty for an absolute path, which no trimmed path can run into.
+// This is empty for an absolute path.
 fn first_name(path: [u8]) -> [u8] { path.cut('/').0 }
 
 // Returns false for `/`, and for a path that ends in `.` or `..`.

@@ -181,6 +181,57 @@ test "it's a clash with `.` only if that has the same name in it" with scenarios
   })
 }
 
+test "a start stays whole if it would be in the way of another" with scenarios {
+  files = [("home/sub/s", ""), ("old/home/note", ""), ("file/home", ""), ("other/x", "")]
+  with_tree(files, () => {
+    rest = "home/sub/.; home/sub/./s"
+
+    // A folder can hold both, but a file or a link can't.
+    expect run_command("-t old/home home/sub/.") == printed("home; home/note; {rest}")
+    expect run_command("-t file/home home/sub/.") == printed("file/home; {rest}")
+    link("other/home", "../old")
+    expect run_command("-t -d 0 old other/home home/sub/.") == printed("home/sub/.; old")
+    expect run_command("-t -m -d 0 old other/home home/sub/.")
+      == printed("folder home/sub/. limit; folder old limit; same other/home old")
+  })
+}
+
+test "a name that isn't in the list is a clash too, with or without -m" with scenarios {
+  with_tree([("/old/home/note", ""), ("a", "")], () => {
+    if each(true, false) { hard_link("home", "a") } else { link("home", "gone") }
+    expect run_command("-t -L -s data . /old/home").stdout == ".\n./a\n/old/home\n/old/home/note\n"
+  })
+}
+
+test "an absolute path has its place below the restore's folder" with scenarios {
+  with_tree([("/srv/a", ""), ("/old/srv/a", "")], () => {
+    expect run_command("-t /srv/. /old/srv") == printed("/old/srv; /old/srv/a; /srv/.; /srv/./a")
+  })
+}
+
+test "one object may have one place under two paths" with scenarios {
+  with_tree([("home/note", "")], () => {
+    expect run_command("-t -m /here/home home/.")
+      == printed("folder home read; same home/. home; file home/note 0")
+  })
+}
+
+test "a folder is in the way if its files are restored through another name" with scenarios {
+  with_tree([("old/home/sub/x", ""), ("home/sub/x/y", "")], () => {
+    rest = "home/sub/x/.; home/sub/x/./y"
+    expect run_command("-t -d 1 old/home home/sub/x/.") == printed("home; home/sub; {rest}")
+    expect run_command("-t -d 1 old/home ./old/home/sub home/sub/x/.")
+      == printed("{rest}; old/home; old/home/sub; sub/x")
+  })
+}
+
+test "a start that stays whole can clash in its turn" with scenarios {
+  with_tree([("a/x/f", ""), ("x/f", ""), ("b/a/x/f", "")], () => {
+    expect run_command("-t -d 0 ./a/x b/a x/.") == printed("./a/x; a; x/.")
+    expect run_command("-t -d 1 ./a/x b/a x/.") == printed("./a/x; ./a/x/f; b/a; b/a/x; x/.; x/./f")
+  })
+}
+
 test "a start doesn't count for a path that has `..` after it" with scenarios {
   with_tree([("snap/home/data/photo", "p"), ("mnt/disk/d", "dd"), ("snap/etc/hosts", "h")], () => {
     home = "home; home/data; home/data/photo"

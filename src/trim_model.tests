@@ -1,4 +1,7 @@
 // Compares `-t` with trimming the output of a run without it, on generated tangles.
+import file_details
+import system
+import unix { FileInfo }
 import server/scenarios { CommandResult, run_command }
 import ./model { End, Run }
 
@@ -30,11 +33,83 @@ fn Whole.trimmed(self, path: Str, kept_whole: [Text]) -> Text {
   path.split('/').list()[names.size - 1..].join("/")
 }
 
+fn place(path: Str) -> List<Text> {
+  var names = List<Text>()
+  for name in path.split('/') {
+    if name == ".." { _ = names.pop() } else if name != "." { names.push(name) }
+  }
+
+  names
+}
+
+fn inode(path: Str, follow: Bool) -> Int? {
+  scenarios.main_host().edit_disk(disk => {
+    with Fs, Disk, FileInfo = edit disk {
+      file_details.metadata(system.any_path(path), follow)?.inode catch _ { none }
+    }
+  })
+}
+
+// What a restore puts somewhere: a line, a start, or a folder that a start's path passes through.
+data Thing {
+  whole: Text,
+  printed: Text,
+  inode: Int?,
+  is_way: Bool = false,
+  is_folder: Bool = false,
+}
+
+fn Whole.things(self, kept_whole: [Text]) -> List<Thing> {
+  rows = Map.of(
+    @manifest.stdout.lines().map(line => line.split('\t').list()),
+    row => (Text(row[1]), row),
+  )
+  var things = List<Thing>()
+  for whole, row in rows {
+    if row[0] == "unreadable" { continue }
+    listed = if row[0] == "same" { rows[row[2]] } else { row }
+    printed = @trimmed(whole, kept_whole)
+    things.push(Thing {
+      whole,
+      printed,
+      inode: inode(whole, follow: listed[0] is "folder" | "file"),
+      is_folder: listed[0] == "folder" and place(@trimmed(listed[1], kept_whole)) == place(printed),
+    })
+  }
+
+  for (start, _) in @starts {
+    printed = @trimmed(start, kept_whole)
+    object = inode(start, follow: true) else continue
+    is_folder = things.any(thing => thing.whole == start and thing.is_folder)
+    things.push(Thing { whole: start, printed, inode: object, is_folder })
+    for at, byte in printed.bytes {
+      if byte != '/' or at == 0 { continue }
+      (whole, rest) = (start[..start.size - printed.size + at], printed[at..])
+      reached = if rest.split('/').has("..") { none } else { inode(whole, follow: true) }
+      things.push(Thing { whole, printed: printed[..at], inode: reached, is_way: true })
+    }
+  }
+
+  things
+}
+
+// Returns true if trimming would bring two objects to one place.
+fn Whole.has_clash(self, kept_whole: [Text]) -> Bool {
+  things = @things(kept_whole)
+  things.any(one => things.any(other => {
+    place(one.printed) == place(other.printed)
+      and place(one.whole) != place(other.whole)
+      and one.inode != other.inode
+      and not (one.is_way and (other.is_way or other.is_folder))
+      and not (other.is_way and one.is_folder)
+  }))
+}
+
 // Returns the list and the manifest, or none if lines about different things would share a path.
 fn Whole.expected(self, kept_whole: [Text]) -> (CommandResult, CommandResult)? {
   list = @list.stdout.lines()
   paths = list.map(path => @trimmed(path, kept_whole))
-  if Set.of(paths).size < list.size { return none }
+  if Set.of(paths).size < list.size or @has_clash(kept_whole) { return none }
 
   // Where spellings of one start share a path, the first row that fits it counts.
   kinds: List<Text> = ["folder", "file", "special", "link", "same", "broken", "cycle", "unreadable"]
@@ -69,16 +144,13 @@ fn Whole.expected(self, kept_whole: [Text]) -> (CommandResult, CommandResult)? {
   )
 }
 
-// Returns every set of the starts whose last name is also another's first or last.
+// Returns every set of the starts whose last name is also in another's path.
 fn Whole.sets_that_may_clash(self) -> List<List<Text>> {
   var sets: List<List<Text>> = [[]]
   paths = @starts.map(start => start.0)
   for path in paths {
     name = path.split('/').last() else ""
-    if paths.any(
-      other => other != path
-        and (other.split('/').first() == name or other.split('/').last() == name)
-    ) {
+    if paths.any(other => other != path and other.split('/').has(name)) {
       sets.append(sets.map(set => set + [path]))
     }
   }

@@ -73,3 +73,13 @@ starts = ["other/n0"] + [f"n{i + 1}/n{i}" for i in range(30000)]
 command = [os.environ["PROGRAM"], "-t", "-m", *starts, "snap/free"]
 trimmed = subprocess.run(command, capture_output=True, text=True, timeout=100)
 assert trimmed.stdout.splitlines() == [f"unreadable\t{path}\t-" for path in sorted(starts + ["free"])]
+
+# The same, where each clash is with the way to the next start.
+starts = ["n0/."] + [f"./n{i + 1}/n{i}" for i in range(10000)]
+for i in range(10001):
+    os.mkdir(f"n{i}")
+for start in starts[1:]:
+    os.close(os.open(start, os.O_CREAT))
+command = [os.environ["PROGRAM"], "-t", "-d", "0", *starts]
+trimmed = subprocess.run(command, capture_output=True, text=True, timeout=100, check=True)
+assert trimmed.stdout.splitlines() == sorted(starts)

@@ -53,17 +53,18 @@ def make_tree(rng):
     return folders + others
 
 
+def under(top, path):
+    return os.path.normpath(top + path)
+
+
 def restore(lines, top, source=lambda path: path):
     """Restores below `top`. `source` says where a `file` line's bytes are kept."""
-
-    def at(path):
-        return os.path.normpath(top + path)
 
     def paths_of(*kinds):
         return [path for path in lines if lines[path][0] in kinds]
 
     def make_folder(to):
-        if not to or os.path.lexists(to):
+        if os.path.lexists(to):
             return
         make_folder(os.path.dirname(to))
         # Once it's taken from `aliases`, a DETAIL that has to wait for it makes it a plain folder.
@@ -76,18 +77,19 @@ def restore(lines, top, source=lambda path: path):
         else:
             os.mkdir(to)
 
-    folders = [at(path) for path in paths_of(b"folder")]
+    os.makedirs(top)
+    folders = [under(top, path) for path in paths_of(b"folder")]
     same = {path: lines[path][1] for path in paths_of(b"same")}
-    aliases = {at(path): at(detail) for path, detail in same.items() if lines[detail][0] == b"folder"}
+    aliases = {under(top, path): under(top, detail) for path, detail in same.items() if lines[detail][0] == b"folder"}
     for to in folders:
         aliases.pop(to, None)
     others = paths_of(b"file", b"special") + paths_of(*LINK_KINDS) + list(same)
-    for to in [*aliases, *folders] + [os.path.dirname(at(path)) for path in others]:
+    for to in [*aliases, *folders] + [os.path.dirname(under(top, path)) for path in others]:
         make_folder(to)
 
     made = set()
     for path in others:
-        (kind, detail), to = lines[path], at(path)
+        (kind, detail), to = lines[path], under(top, path)
         if os.path.lexists(to):
             continue
         made.add(path)
@@ -100,11 +102,15 @@ def restore(lines, top, source=lambda path: path):
         elif lines[detail][0] == b"link" and detail not in made:
             os.symlink(lines[detail][1], to)
         else:
-            subprocess.run(["ln", "-P", at(detail), to], check=True)
+            subprocess.run(["ln", "-P", under(top, detail), to], check=True)
 
 
 def place(path):
     return os.path.realpath(os.path.dirname(path)), os.path.basename(path)
+
+
+def places_above(starts, least=1):
+    return [place(start[:at]) for start in starts for at in range(least, len(start)) if start[at] == ord("/")]
 
 
 def check_lines(lines, top, followed=(), above=()):
@@ -113,12 +119,12 @@ def check_lines(lines, top, followed=(), above=()):
         is_same = kind == b"same"
         named, (kind, detail) = (detail, lines[detail]) if is_same else (path, (kind, detail))
         if kind in LINK_KINDS:
-            assert place(path) in followed or os.readlink(top + path) == detail
+            assert place(path) in followed or os.readlink(under(top, path)) == detail
         elif kind != b"unreadable":
-            found = os.stat(top + path)
+            found = os.stat(under(top, path))
             is_kind = {b"folder": stat.S_ISDIR, b"file": stat.S_ISREG, b"special": stat.S_ISFIFO}[kind]
             assert is_kind(found.st_mode)
-            assert place(path) in above or os.path.samefile(top + path, top + named)
+            assert place(path) in above or os.path.samefile(under(top, path), under(top, named))
             assert kind != b"file" or found.st_size == int(detail)
 
 
@@ -144,17 +150,16 @@ def check_tree(rng):
     # A link that was followed as a start may have given way to what it leads to. A folder above a
     # start may have been made as a plain one before its `same` line had its turn, as in tree 2864.
     followed = [place(start) for start in starts if os.path.exists(start)]
-    above = [place(start[:at]) for start in starts for at in range(2, len(start)) if start[at] == ord("/")]
-    check_lines(lines, b"copy/", followed, above)
+    check_lines(lines, b"copy/", followed, places_above(starts, 2))
 
 
-def untrue_lines(lines, top):
+def untrue_lines(lines, top, above=()):
     """Returns the kinds and details of the lines that aren't true of the tree at `top`."""
     untrue = set()
     for path, (kind, detail) in lines.items():
         named = detail if kind == b"same" else path
         try:
-            check_lines({path: (kind, detail), named: lines[named]}, top)
+            check_lines({path: (kind, detail), named: lines[named]}, top, above=above)
         except (AssertionError, OSError):
             untrue.add((kind, *lines[named]))
     return untrue
@@ -191,7 +196,10 @@ def check_trimmed(rng):
         os.mkdir("../copy")
         restore(whole, b"../copy/whole/top/")
         restore(trimmed, b"../copy/trimmed/top/", lambda path: files[trimmed[path][1]])
-        lost = untrue_lines(trimmed, b"../copy/trimmed/top/") - untrue_lines(whole, b"../copy/whole/top/")
+
+        # As in `check_tree`, a `same` folder above a start may have had to be a plain one.
+        lost = untrue_lines(trimmed, b"../copy/trimmed/top/", places_above(starts))
+        lost -= untrue_lines(whole, b"../copy/whole/top/")
         assert not lost, (options, starts, lost)
         shutil.rmtree("../copy")
     os.chdir("../" * 11)

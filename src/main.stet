@@ -139,10 +139,12 @@ fn names_in(folders: [cli.File]) -> Set<List<u8>> {
 // Returns what's to be reported of the doubts, and the paths of those that are gone.
 fn look_again(doubts: [Doubt], disk: Reader) -> (List<Finding>, List<List<u8>>) {
   claim every doubt in doubts { was_judged(doubt, result.0) }
+  claim every path in result.1 { was_found_gone(path) }
 
   var reported = List<Finding>(), gone = List<List<u8>>(), real_paths = RealPaths.new()
   for at, doubt in doubts {
     invariant every done in doubts[..at] { was_judged(done, reported) }
+    invariant every path in gone { was_found_gone(path) }
 
     match disk.judge(doubt, edit real_paths) {
       :same_object => {}
@@ -161,6 +163,10 @@ spec fn was_judged(doubt: Doubt, findings: [Finding]) -> Bool {
         findings.has(Finding { path: doubt.route.path, problem })
       }
   }
+}
+
+spec fn was_found_gone(path: [u8]) -> Bool {
+  any Reader.judge(_, judged, _) returned :gone { judged.route.path == path }
 }
 
 spec fn list_text(paths: [List<u8>], ends_with_nul: Bool) -> [u8] {

@@ -60,6 +60,7 @@ pub spec fn Outcome.has_noted(self, route: Route, target: Target) -> Bool {
 fn Outcome.add_findings(edit self, more: [Finding]) {
   claim every finding in old @findings { @findings.has(finding) }
   claim every finding in more { @findings.has(finding) }
+  claim every finding in @findings { (old @findings).has(finding) or more.has(finding) }
   claim @paths == old @paths and identical(@visited, old @visited)
   claim identical(@manifest, old @manifest) and identical(@trim, old @trim)
   claim identical(@doubts, old @doubts)
@@ -75,6 +76,9 @@ pub fn Outcome.settle(edit self, reported: [Finding], gone: [List<u8>]) {
   claim @paths == old @paths and identical(@visited, old @visited)
   claim (@manifest is none) == (old @manifest is none) and identical(@trim, old @trim)
   claim identical(@doubts, old @doubts)
+  claim if @manifest is none {
+    every finding in @findings { (old @findings).has(finding) or reported.has(finding) }
+  }
 
   // Each `unreadable` line has its reason in the report.
   claim if @manifest is some(settled) {
@@ -94,6 +98,7 @@ pub fn Outcome.plan_trim(edit self, starts: [Start]) { @trim = Trim.new(starts, 
 
 fn in_order(findings: [Finding]) -> List<Finding> {
   claim every finding in findings { result.has(finding) }
+  claim every finding in result { findings.has(finding) }
 
   var sorted = findings.sorted_by(finding => finding.path[..])
   sorted.dedup()  // A starting folder may have been given twice.

@@ -1,7 +1,8 @@
 # Notes
 
 ## Open questions
-None.
+- Is `/srv` the same place as `srv` for a clash? The ticket doesn't say, but a restore into one folder
+  puts them together, so `-t /srv/. /old/srv` keeps `/old/srv` whole.
 
 ## Rules that must always hold
 1. No file or folder is listed twice, however many names it has.
@@ -23,8 +24,7 @@ None.
    time or memory for this.
 10. In a manifest, every starting folder, and every unskipped name in a folder that was read, has
     exactly one line, unless it was removed during the walk. No path has two, whatever bytes it holds.
-11. A `same` line names a listed path whose own line is for the same object, and is never itself
-    `same`.
+11. A `same` line names a listed path whose own line is for the same object, and is never itself `same`.
 12. The manifest has every path of the list, none of them as `same`, and is the same however the
     readers are scheduled.
 13. `-m` changes the report and the exit code only by a `can't read` for an `unreadable` line. Without
@@ -76,8 +76,8 @@ None.
   target to one place from two.
 - A starting folder also stays whole if its last name is the first name of one that stays whole for a
   clash. So it does if a start below it would be trimmed to a path at or below one that ends in `.` or `..`.
-- For a clash, an absolute path's place is below the restore's folder, so `/srv/.` keeps `/old/srv` whole.
-  Every name that the walk met counts, even without `-m`, unless it's unreadable.
+- For a clash, an absolute path's place is below the restore's folder. Every name that the walk met
+  counts, even without `-m`, unless it's unreadable.
 - A starting folder stays whole if trimming would put something where another start's path passes
   through, as the file `old/home` would for `home/sub/.`. That doesn't go for a folder that's listed and
   read at that place, or for the very folder that's passed through, if no `..` comes after it.

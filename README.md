@@ -72,14 +72,21 @@ second name is looked at again then. If they don't, as after a file was saved or
 the name that isn't listed gets a `can't read`, saying which path it was taken for, unless it's gone.
 A file that's made after its folder was read belongs to the next walk.
 
-The exit code is 0 if the list is complete, whatever loops and broken links there are. It's 1 after a
-`can't read`, 2 for a wrong command line, and 3 if output was lost. If the list's reader goes away, as
-with `| head`, it's 141, and if the report's does, it's 3. It's 102 if memory runs out, or if the
-limit on open files is too low to start the readers.
+The report has two limits:
+- A folder that's moved during the walk can be missed under both names. Only a tree that doesn't change,
+  such as a snapshot, is sure to be listed whole.
+- Under `-L`, a broken link whose text has a name of over 255 bytes gets a `can't read`. So can a cycle
+  whose links' texts add up to about 4,096 bytes.
 
-The list is held in memory. On four cores, a million cached files took 1 to 3 s and 285 MB, or
-380 MB with a depth limit. Their manifest took 2 to 4 s and 580 MB, or 700 MB with a depth limit.
-Trimming added about half a second, and nothing to the peak of memory.
+The exit code is 0 if the list is complete, within the first of those limits, whatever loops and broken
+links there are. It's 1 after a `can't read`, 2 for a wrong command line, and 3 if output was lost. If
+the list's reader goes away, as with `| head`, it's 141, and if the report's does, it's 3. It's 102 if
+memory runs out, or if the limit on open files is too low to start the readers.
+
+The list is held in memory. On four cores, a million cached files took about 1 s and 190 MB, or 275 MB
+with a depth limit. Their manifest took about 2 s and 445 MB. Trimming added under half a second, and
+nothing to the peak of memory. Where half of the million were second names, looking at those again
+added 2 s, and more in a very deep tree.
 
 ## The manifest
 The list drops an object's other names. With `-m` there's one line for each path in the list, each
@@ -171,10 +178,10 @@ its own `home`. NOTES.md has the rarer cases.
 
 ## What's proved, and what's tested
 The proofs are about runs that end, and that don't panic. These limits apply to all of them:
-- They take the disk's word for devices and inodes. Noticing that an inode has passed to another name
-  during the walk is only tested, and it can miss a file that's being saved (see REVIEWS.md).
+- They take the disk's word for devices and inodes.
 - Two paths count as different if their bytes differ. So `home` and `./home` are two paths, though a
-  restore puts them in one place. Nothing is proved about restoring.
+  restore puts them in one place. That trimming brings no two objects to one place is only tested, as
+  are the steps for restoring.
 - That a valid command line starts a walk with the options that it gives, `-0` included, is only tested.
 
 Unless a row mentions trimming, it's about paths as they are without `-t`.
@@ -186,12 +193,13 @@ Unless a row mentions trimming, it's about paths as they are without `-t`.
 | **The depth limit.** Each path begins with the names of a starting folder that you gave, and has no more names after those than the limit. | That a name from the disk isn't empty and has no slash is checked at run time. |
 | **No folder is read twice.** No folder is given out to the readers twice. A reader lists only the folder that it was given, once, after checking its device and inode. | That each folder given out reaches just one reader, unchanged, is only tested. So is that the walk ends. |
 | **Nothing that's found is dropped.** Every starting folder, and every name and problem that a reader hands in, is considered for the list or goes in the report. The walk isn't finished until each folder found with depth to spare has been given to a reader. | That the walk is finished before anything is printed is checked at run time. That a reader hands in every name that isn't skipped, and that a folder reached again with more depth left gets that depth, are only tested. |
+| **A second look.** Each path that was considered for the list, and lost to another, is looked at again after the walk, together with the listed one. Any problem that this finds is in the report. | That the look tells rightly whether they're one object, or the name is gone, is only tested. So are the looks for a folder that was gone through by a second path. A file that's only found again that way gets no look of its own. |
 | **What's printed** is the whole list in order, or with `-m` a line for each entry of the manifest, with trimming only under `-t`. The report gets a line for each thing in it. This holds unless output is lost. | What the printed lines of the manifest and the report say is only tested, even that they show the right path. So are finding the loops, and the report's order. |
 | **Quoting.** Without `-0`, a path in the list has no ASCII control character, and can be read back, so different paths never get the same line. | That the manifest and the report quote in the same way is only tested. |
-| **One line each.** The manifest is sorted, and has no path twice. It has every path of the list, and none of them as `same`. Any other name that the walk recorded loses its line only after a second look at the disk. | That the walk records every start and name, and that only one that's gone loses its line, are only tested. So are each line's kind and detail, and that they're the same under any schedule. |
-| **A `same` line** names a listed path, which isn't `same`. The walk saw both paths with the device and inode of the object that the listed one describes. | That they still lead to one object when the walk ends isn't proved. |
+| **One line each.** The manifest is sorted, and has no path twice. It has every path of the list, and none of them as `same`. Any other name that the walk recorded loses its line only if it's among those that the second look gave as gone. | That the walk records every start and name, and that those names really are gone, are only tested. So are each line's kind and detail, and that they're the same under any schedule. |
+| **A `same` line** names a listed path, which isn't `same`. The walk saw both paths with the device and inode of the object that the listed one describes. | That they still lead to one object when the walk ends is only tested. |
 | **No name can add a line or a field** to the manifest: without `-0`, each line has two tabs and one newline. | With `-0`, this is only tested. |
-| **Trimming** takes only whole names off the front of a path, and never its last one. | How many names it takes off, if any, and which starts stay whole, are only tested. |
+| **Trimming** takes only whole names off the front of a path, and never its last one. A path that it shortens has no `..` left. | How many names it takes off, if any, and which starts stay whole, are only tested. |
 | **The trimmed list** is sorted, and has each path of the list, trimmed, and no others. | That no two paths become one is checked on every run. If two would, their starting folders stay whole. |
 | **The trimmed manifest** is sorted, and has no path twice. Each path of the list keeps its own line. Any other path keeps its line, or shares that of one that's trimmed to the same path. A `same` line's DETAIL is trimmed too, and no other detail changes. | That paths share a line only under two spellings of one start, and which line they get, are only tested. |
 | **The exit code** after a walk is 3 if a write failed, or else 1 if the report has a `can't read`, or else 0. | That each failure on the disk becomes a `can't read` is only tested, as are 2 and 141. |
@@ -200,17 +208,21 @@ Patterns are only tested too. The tests:
 - Compare the whole program with a plain walk, on drawn tangles with several starting folders, depth
   limits, patterns, link cycles, and names such as `lib` and `lib-old`. Without a pattern that has a
   slash, the plain walk is in turn compared with a search of every path.
-- Double each slash in those patterns and starting folders in turn, and expect the same output.
+- Double each slash in those patterns and starting folders in turn, and expect the same output. Compare
+  patterns whose slashes are doubled or escaped with a plain matcher.
 - Check on those tangles that whatever a pattern leaves out lies at or below a path that it matches.
 - Check at every step of simulated schedules that no inode was read twice, on those tangles too.
 - Fail each call on the disk in turn, lose the output, and give different disks the same inodes.
 - Save, move or write files before a drawn call on the disk, and look for names that go missing.
+- Change what four names lead to, before a drawn call on the disk, and check that a name is only taken
+  for one that leads to the same object when the walk ends.
 - Pass an inode between files, folders and links before each call on the disk, and fail the second
   look at a name whose inode was passed on.
 - Compare the manifest with a model of its table, on those tangles and schedules, and check its lines
   while the tree changes, a call on the disk fails or a link's text is refused.
 - Compare `-t` with trimming the output of a run without it, on those tangles, with starts that clash
   or are spelled in several ways.
-- Run the built program on real trees, with 1 to 255 readers.
-- Check manifests of drawn trees against the real disk, and restore them. Only manifests made without
-  `-t` are restored.
+- Run the built program on real trees, with 1 to 255 readers, and with second names that lie beyond
+  the system's limits on a path.
+- Check manifests of drawn trees against the real disk, and restore them. Restore them trimmed too,
+  with starts that overlap, clash or have dots, and compare what comes back.

@@ -1,4 +1,5 @@
 # Reviews
+The findings of both reviews below have been fixed, or settled by the owner as limits in README.md.
 
 ## 2027-01-07, after `--trim` (facecab)
 Two bugs were seen in the built program.

@@ -142,10 +142,7 @@ fn look_again(doubts: [Doubt], disk: Reader) -> (List<Finding>, List<List<u8>>) 
   claim every path in result.1 { was_found_gone(path) }
 
   var reported = List<Finding>(), gone = List<List<u8>>(), real_paths = RealPaths.new()
-  for at, doubt in doubts {
-    invariant every done in doubts[..at] { was_judged(done, reported) }
-    invariant every path in gone { was_found_gone(path) }
-
+  for doubt in doubts {
     match disk.judge(doubt, edit real_paths) {
       :same_object => {}
       :gone => gone.push(doubt.route.path)

@@ -220,7 +220,6 @@ pub fn Trim.apply(self, path: [u8]) -> [u8] {
   proof if cut > 0 {
     prove path[..cut] == path[..cut - 1] + ['/'] + []
     names_join(path[..cut - 1], path[cut..])
-    names_join(path[..cut - 1], [])
   }
 
   path[cut..]

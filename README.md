@@ -193,7 +193,7 @@ Unless a row mentions trimming, it's about paths as they are without `-t`.
 | **The depth limit.** Each path begins with the names of a starting folder that you gave, and has no more names after those than the limit. | That a name from the disk isn't empty and has no slash is checked at run time. |
 | **No folder is read twice.** No folder is given out to the readers twice. A reader lists only the folder that it was given, once, after checking its device and inode. | That each folder given out reaches just one reader, unchanged, is only tested. So is that the walk ends. |
 | **Nothing that's found is dropped.** Every starting folder, and every name and problem that a reader hands in, is considered for the list or goes in the report. The walk isn't finished until each folder found with depth to spare has been given to a reader. | That the walk is finished before anything is printed is checked at run time. That a reader hands in every name that isn't skipped, and that a folder reached again with more depth left gets that depth, are only tested. |
-| **A second look.** Each path that was considered for the list, and lost to another, is looked at again after the walk, together with the listed one. Any problem that this finds is in the report. | That the look tells rightly whether they're one object, or the name is gone, is only tested. So are the looks for a folder that was gone through by a second path. A file that's only found again that way gets no look of its own. |
+| **A second look.** Each path that was considered for the list, and lost to another, is given a second look after the walk, along with the listed one. Any problem that this returns is in the report. | What the look does, and so that it tells rightly whether they're one object or the name is gone, is only tested. So are the looks for a folder that was gone through by a second path. A file that's only found again that way gets no look of its own. |
 | **What's printed** is the whole list in order, or with `-m` a line for each entry of the manifest, with trimming only under `-t`. The report gets a line for each thing in it. This holds unless output is lost. | What the printed lines of the manifest and the report say is only tested, even that they show the right path. So are finding the loops, and the report's order. |
 | **Quoting.** Without `-0`, a path in the list has no ASCII control character, and can be read back, so different paths never get the same line. | That the manifest and the report quote in the same way is only tested. |
 | **One line each.** The manifest is sorted, and has no path twice. It has every path of the list, and none of them as `same`. Any other name that the walk recorded loses its line only if it's among those that the second look gave as gone. | That the walk records every start and name, and that those names really are gone, are only tested. So are each line's kind and detail, and that they're the same under any schedule. |

@@ -72,11 +72,13 @@ second name is looked at again then. If they don't, as after a file was saved or
 the name that isn't listed gets a `can't read`, saying which path it was taken for, unless it's gone.
 A file that's made after its folder was read belongs to the next walk.
 
-The report has two limits:
+The report has three limits:
 - A folder that's moved during the walk can be missed under both names. Only a tree that doesn't change,
   such as a snapshot, is sure to be listed whole.
 - Under `-L`, a broken link whose text has a name of over 255 bytes gets a `can't read`. So can a cycle
   whose links' texts add up to about 4,096 bytes.
+- Under `-L`, a second name about 4,000 bytes down can get a `can't read` if its link passes through a
+  folder that can only be searched.
 
 The exit code is 0 if the list is complete, within the first of those limits, whatever loops and broken
 links there are. It's 1 after a `can't read`, 2 for a wrong command line, and 3 if output was lost. If
@@ -145,7 +147,10 @@ writes through a link's own text.
 3. `link`, `broken` and `cycle`.
 4. The other `same` lines. If DETAIL is a `link` whose place was taken, make a link with its text.
 
-`restore` in test/restore.py does this.
+`restore` in test/restore.py does this. A restore has two limits:
+- A link on a starting folder's own path may be restored as what it leads to.
+- A restore works out `..` from the text. So a start with `..` after a link can land on another start's
+  files, even without `-t`.
 
 ## Trimming
 With `-t`, each path is printed from the last name of its starting folder on, as a copy would name
@@ -174,7 +179,7 @@ both trimmed to `home` and share its lines.
 
 It's also a clash if trimming would bring two objects to one place, with `.` and `..` worked out from
 each path's text. So `old/home` stays whole beside `home/.` or `home/sub/..`, and beside `.` if that has
-its own `home`. NOTES.md has the rarer cases.
+its own `home`. `/srv` and `srv` are one place, since a restore puts both below its folder. NOTES.md has the rarer cases.
 
 ## What's proved, and what's tested
 The proofs are about runs that end, and that don't panic. These limits apply to all of them:

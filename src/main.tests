@@ -282,12 +282,25 @@ test "a name with a newline stays one item" with scenarios {
   })
 }
 
+test "a pattern may have ranges and braces, and only a control character is quoted" with scenarios {
+  with_tree(
+    ["src/a1.o", "src/b2.tmp/x", "src/d1.o", "src/a.o", "src/B\u{1b}\\", `src/z\`, "src/é"],
+    () => {
+      listed = ["src", `"src/B\033\\"`, "src/a.o", "src/d1.o", `src/z\`, "src/é"]
+      expect run_command(`--skip '[a-c]?.{o,tmp}' src`)
+        == CommandResult { stdout: listed.join("\n") + "\n" }
+    },
+  )
+}
+
 test "a wrong command line exits with 2" with scenarios {
   with_tree(["r/file"], () => {
     for arguments in ["", "-d -1 r", "-d x r", "-j 0 r", "-j 256 r", "--what r", "-s build/ r"] {
       result = run_command(arguments)
       expect result.exit_code == 2 and result.stdout == ""
     }
+
+    expect run_command("-j 0 r").stderr.contains("255")
   })
 }
 

@@ -70,6 +70,13 @@ test "every start has one line, even one that's missing" with scenarios {
   })
 }
 
+test "at depth 0 only the starts have lines, with the most readers too" with scenarios {
+  with_home(() => {
+    expect run_command("-m --max-depth 0 --readers 255 home home/note")
+      == printed("folder home limit; file home/note 5")
+  })
+}
+
 test "under a depth limit, names go by the path that their folder is read by" with scenarios {
   with_home(() => {
     expect run_command("-m -d 1 home ./home/data") == printed(

@@ -261,3 +261,44 @@ test "folders with one last name are never merged, and spellings of one folder a
       == printed("folder home read; file home/x 1")
   })
 }
+
+test "a start stays whole if its name is the first of one that stays whole" with scenarios {
+  files = [("a/home/x", "1"), ("b/home/x", "22"), ("c/a/y", "y"), ("zone/etc/hosts", "h")]
+  with_tree(files, () => {
+    expect run_command("-t a/home b/home c/a zone/etc")
+      == printed("a/home; a/home/x; b/home; b/home/x; c/a; c/a/y; etc; etc/hosts")
+  })
+}
+
+test "two spellings of one start share its lines" with scenarios {
+  with_tree([("snap/home/note", "hello"), ("snap/home/data/photo", "p")], () => {
+    expect run_command("-t -m ./snap/home snap/home") == printed(
+      "folder home read; folder home/data read; file home/data/photo 1; file home/note 5"
+    )
+  })
+}
+
+test "a missing start gives way, even if it's given first" with scenarios {
+  with_tree([("snap/home/note", "hello")], () => {
+    expect run_command("-t -m gone/home snap/home") == printed(
+      "unreadable gone/home -; folder home read; file home/note 5",
+      "can't read: gone/home: no such file or folder\n",
+      1,
+    )
+  })
+}
+
+test "of two starts on the way to others, only the file stays whole" with scenarios {
+  files = [("old/home", "f"), ("old/work/plan", "p"), ("home/sub/s", "s"), ("work/sub/t", "t")]
+  with_tree(files, () => {
+    expect run_command("-t old/home old/work home/sub/. work/sub/.")
+      == printed("home/sub/.; home/sub/./s; old/home; work; work/plan; work/sub/.; work/sub/./t")
+  })
+}
+
+test "a file's only line may be below a same line" with scenarios {
+  with_tree([("snap/home/data/photo", "photo")], () => {
+    expect run_command("-t -m -d 1 snap/home ./snap/home/data")
+      == printed("same data home/data; file data/photo 5; folder home read; folder home/data read")
+  })
+}

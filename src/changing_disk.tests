@@ -1,11 +1,10 @@
 // Runs the whole program while another one changes the tree, before each call on the disk in turn.
-import file_details
 import sim
 import system
-import unix { FileControl, FileInfo }
 import server/scenarios { CommandResult, run_command }
-import ./main
-import ./manifest { hard_link, link, printed }
+import ./helpers {
+  edit_tree, fail_call, hard_link, inode, link, move, printed, reported_in, with_tree, write,
+}
 
 // Returns how a command ended, and whether it got as far as the operation that the change is
 // before.
@@ -19,22 +18,10 @@ fn run_with_change(
   (result, changed is not none)
 }
 
-fn move(from: Str, to: Str) {
-  scenarios.main_host().edit_disk(disk => {
-    with Fs = edit disk {
-      expect Fs.rename(:path(system.any_path(from)), :path(system.any_path(to))) is :done
-    }
-  })
-}
-
 // Linux gives a renamed file a new change time, but the fake only does that for a write.
 fn rename(from: Str, to: Str) {
   move(from, to)
   write(to)
-}
-
-fn write(path: Str) {
-  scenarios.main_host().edit_disk(disk => disk.write_file(path, "new"))
 }
 
 // Does what two saves in a row do on a real disk. The first file is replaced by a new one, and the
@@ -45,8 +32,8 @@ fn pass_inode(from: Str, to: Str) {
 }
 
 test "a file that gets another's inode during the walk is listed or reported" with scenarios {
-  files = ["r/a/first", "r/b/second"].map(path => (path, "".bytes))
-  scenarios.run(main.main, autostart: false, files: files, () => {
+  files = ["r/a/first", "r/b/second"]
+  with_tree(files, () => {
     operation = each(1..=30)
     (result, is_changed) =
       run_with_change("-j 1 r", operation, () => pass_inode("r/b/second", "r/a/first"))
@@ -68,16 +55,13 @@ type Kind = file | folder | link
 
 // A folder is made empty, and a link leads to nothing.
 fn make(path: Str, kind: Kind) {
-  scenarios.main_host().edit_disk(disk => {
-    with Fs, Disk, FileInfo, FileControl = edit disk {
-      Fs.time += 1  // By itself, the fake's clock only moves for a write.
-      match kind {
-        :file => Fs.write_file(path, "")
-        :folder => expect Fs.mkdir(:path(system.any_path(path)), :default) is :done
-        :link => file_details.make_symlink("gone", system.any_path(path))
-      }
-    }
-  })
+  // By itself, the fake's clock only moves for a write.
+  scenarios.main_host().edit_disk(disk => { disk.time += 1 })
+  match kind {
+    :file => write(path, "")
+    :folder => edit_tree(:folder(path))
+    :link => link(path, "gone")
+  }
 }
 
 fn make_folders(paths: [Str]) {
@@ -100,7 +84,7 @@ fn results_with_change(
   var results = List<CommandResult>(), operation = 0, is_changed = true
   while is_changed {
     operation += 1
-    scenarios.run(main.main, autostart: false, () => {
+    with_tree(() => {
       make_tree()
       (result, came_in_time) = run_with_change(arguments, operation, change)
       results.push_unique(result)
@@ -109,10 +93,6 @@ fn results_with_change(
   }
 
   results
-}
-
-fn reported_in(result: CommandResult) -> List<Str> {
-  result.stderr.lines().filter_map(line => (try line.strip_prefix("can't read: ")).cut(':').0)
 }
 
 fn taken_for(path: Str, listed_as: Str) -> Text {
@@ -195,12 +175,12 @@ fn run_with_inode_passed(
   failing_calls: List<Int>,
   arguments: Text = "r",
 ) -> CommandResult {
-  files = ["r/a/first", "r/b/c/second"].map(path => (path, "".bytes))
+  files = ["r/a/first", "r/b/c/second"]
   var result = CommandResult {}
-  scenarios.run(main.main, autostart: false, files: files, () => {
+  with_tree(files, () => {
     result = run_with_change(arguments, operation, () => {
       pass_inode("r/a/first", "r/b/c/second")
-      scenarios.main_host().edit_disk(disk => { disk.failing_calls = failing_calls })
+      for call in failing_calls { fail_call(call) }
     }).0
   })
 
@@ -454,13 +434,9 @@ data Run {
 }
 
 fn Run.make_links(self) {
-  scenarios.main_host().edit_disk(disk => {
-    with Fs, Disk, FileInfo, FileControl = edit disk {
-      file_details.make_hard_link(system.any_path(@hard_link_to.path), "r/a/hard")
-      file_details.make_symlink(system.any_path("/here/{@link_to.path}"), "r/b/link")
-      file_details.make_symlink(system.any_path("/here/{@folder_link_to.path}"), "r/b/deep/in")
-    }
-  })
+  hard_link("r/a/hard", @hard_link_to.path)
+  link("r/b/link", "/here/{@link_to.path}")
+  link("r/b/deep/in", "/here/{@folder_link_to.path}")
 }
 
 fn Run.arguments(self) -> Text {
@@ -492,20 +468,16 @@ fn Run.inodes(self) -> Map<Text, Int> {
   names = File.all.map(file => file.path)
     + Folder.all.map(folder => folder.path)
     + ["r/a/hard", "r/b/link", "r/b/deep/in"]
-  scenarios.main_host().edit_disk(disk => {
-    with Fs, Disk, FileInfo = edit disk {
-      Map.of_pairs(names.filter_map(name => {
-        follow = @follows or (@starts_at_link and name == "r/b/link")
-        (Text(name), (try file_details.metadata(system.any_path(name), follow)).inode)
-      }))
-    }
-  })
+  Map.of_pairs(names.filter_map(name => {
+    follow = @follows or (@starts_at_link and name == "r/b/link")
+    (Text(name), try inode(name, follow))
+  }))
 }
 
 test "whenever the tree changes, what's there throughout is listed or reported" (run: Run)
     with scenarios {
-  files = File.all.map(file => (file.path, "".bytes))
-  scenarios.run(main.main, autostart: false, files: files, () => {
+  files = File.all.map(file => file.path)
+  with_tree(files, () => {
     run.make_links()
     undisturbed = run_command(run.arguments())
     before = run.inodes()
@@ -517,8 +489,8 @@ test "whenever the tree changes, what's there throughout is listed or reported" 
 
     // A name may go under another that led to the same object, before or after the change.
     mentioned = result.stdout.lines() + reported
-    for name, inode in after {
-      expect mentioned.any(path => before.get(path) == before[name] or after.get(path) == inode)
+    for name, object in after {
+      expect mentioned.any(path => before.get(path) == before[name] or after.get(path) == object)
     }
 
     // It's no cause for a report, or a second line, that an object changed between two of its
@@ -541,9 +513,9 @@ fn lines_by_path(result: CommandResult) -> Map<Text, (Text, Text)> {
 
 test "whenever the tree changes, each name has one line, and `same` is true" (run: Run)
     with scenarios {
-  files = File.all.map(file => (file.path, "".bytes))
+  files = File.all.map(file => file.path)
   arguments = "-m {run.arguments()}"
-  scenarios.run(main.main, autostart: false, files: files, () => {
+  with_tree(files, () => {
     run.make_links()
     undisturbed = run_command(arguments)
     before = run.inodes()
@@ -608,25 +580,17 @@ data Shuffle {
   operation: Operation,
 }
 
-fn Shuffle.inode(self, path: Str) -> Int? {
-  scenarios.main_host().edit_disk(disk => {
-    with Fs, Disk, FileInfo = edit disk {
-      file_details.metadata(system.any_path(path), @follows)?.inode
-    }
-  })
-}
-
 // The clock stands still here, so change times tell nothing.
 test "a name is only taken for one that leads to the same object when the walk ends" (
   shuffle: Shuffle,
   is_manifest: Bool,
 ) with scenarios {
-  files = ["store/x/f", "store/y/f", "r/m/n/o/p/last"].map(path => (path, "".bytes))
+  files = ["store/x/f", "store/y/f", "r/m/n/o/p/last"]
   var arguments = "-j 1 r"
   if shuffle.follows { arguments.add(" -L") }
   if shuffle.has_limit { arguments.add(" -d 5") }
   if is_manifest { arguments.add(" -m") }
-  scenarios.run(main.main, autostart: false, files: files, () => {
+  with_tree(files, () => {
     for at, slot in Slot.all { slot.fill(shuffle.before[at]) }
     (result, _) = run_with_change(arguments, shuffle.operation, () => {
       for at, slot in Slot.all { slot.fill(shuffle.after[at] else continue) }
@@ -642,17 +606,18 @@ test "a name is only taken for one that leads to the same object when the walk e
     lines = if is_manifest { lines_by_path(result) } else { Map() }
     for path, (kind, detail) in lines {
       if kind == "same" {
-        expect shuffle.inode(path) is some(inode) and shuffle.inode(detail) == inode
+        expect inode(path, shuffle.follows) is some(object)
+          and inode(detail, shuffle.follows) == object
       }
     }
 
     for at, slot in Slot.all {
       if shuffle.before[at] is :nothing or result.stderr.contains(": {slot.path}") { continue }
-      inode = shuffle.inode(slot.path) else continue
+      object = inode(slot.path, shuffle.follows) else continue
       if is_manifest {
         expect lines.has(slot.path)
       } else {
-        expect result.stdout.lines().any(path => shuffle.inode(path) == inode)
+        expect result.stdout.lines().any(path => inode(path, shuffle.follows) == object)
       }
     }
   })

@@ -1,28 +1,9 @@
 // These tests run the real main on a simulated machine.
-import file_details
 import system { FakeStdout }
 import unix { FakeStderr }
 import server/scenarios { CommandResult, run_command, start_command }
+import ./helpers { fail_call, with_program, with_tree }
 import ./many_disks { ManyDisks }
-
-// Runs a test's commands on a machine that has these empty files, and these links with their
-// targets.
-fn with_tree(files: [Str], links: [(Str, Str)] = [], scene: fn()) {
-  scenarios.run(main, autostart: false, files: files.map(path => (path, "".bytes)), () => {
-    make_links(links)
-    scene()
-  })
-}
-
-fn make_links(links: [(Str, Str)]) {
-  scenarios.main_host().edit_disk(disk => {
-    with Fs, Disk, FileInfo, unix.FileControl = edit disk {
-      for (at, target) in links {
-        file_details.make_symlink(system.any_path(target), system.any_path(at))
-      }
-    }
-  })
-}
 
 test "links are listed themselves, unless they're followed" with scenarios {
   with_tree(["r/a/file", "out/other"], [("r/b", "a/file"), ("r/out", "../out")], () => {
@@ -113,9 +94,9 @@ fn main_on_many_disks() -> u8 {
 }
 
 test "the same inode on another disk is another object, and no loop" with scenarios {
-  files = ["r/a/file", "r/b/file", "out/deep/file"].map(path => (path, "".bytes))
-  scenarios.run(main_on_many_disks, autostart: false, files: files, () => {
-    make_links([("r/a/to-b", "../b"), ("r/b/out", "../../out"), ("out/back", "../r/b")])
+  files = ["r/a/file", "r/b/file", "out/deep/file"]
+  links = [("r/a/to-b", "../b"), ("r/b/out", "../../out"), ("out/back", "../r/b")]
+  with_program(main_on_many_disks, files, links, () => {
     near = "r\nr/a\nr/a/file\nr/b\nr/b/file\nr/b/out\n"
     expect run_command("-L -d 2 r") == CommandResult { stdout: near }
     expect run_command("-L r") == CommandResult {
@@ -321,7 +302,7 @@ fn main_losing_the_report() -> u8 {
 }
 
 test "a list that can't be written exits with 3, even if it had a gap" with scenarios {
-  scenarios.run(main_losing_the_list, autostart: false, files: [("r/file", "".bytes)], () => {
+  with_program(main_losing_the_list, ["r/file"], () => {
     for arguments in ["r", "-0 r", "r gone", "-m r", "-m -0 r", "-m r gone"] {
       result = run_command(arguments)
       expect result.exit_code == 3
@@ -331,7 +312,7 @@ test "a list that can't be written exits with 3, even if it had a gap" with scen
 }
 
 test "a report that can't be written exits with 3, unless it's empty" with scenarios {
-  scenarios.run(main_losing_the_report, autostart: false, files: [("r/file", "".bytes)], () => {
+  with_program(main_losing_the_report, ["r/file"], () => {
     expect run_command("r gone") == CommandResult { exit_code: 3, stdout: "r\nr/file\n" }
     expect run_command("r") == CommandResult { stdout: "r\nr/file\n" }
     expect run_command("-m r/file gone")
@@ -343,7 +324,7 @@ test "whichever call on the disk fails, the list is whole or the run says what i
     with scenarios {
   with_tree(["r/a/file", "r/b", "out/other"], [("r/out", "../out")], () => {
     failing_call = each(0..30)
-    scenarios.main_host().edit_disk(disk => { disk.failing_calls = [failing_call] })
+    fail_call(failing_call)
     result = run_command("-L -j 2 r")
     whole: List<Text> = ["r", "r/a", "r/a/file", "r/b", "r/out", "r/out/other"]
     if failing_call == 0 { expect result.exit_code == 1 }

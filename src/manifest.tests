@@ -1,44 +1,19 @@
 // Runs the real main with `-m` on a simulated machine.
-import file_details
 import system
-import unix { FileControl, FileInfo }
+import unix { FileInfo }
 import server/scenarios { CommandResult, run_command }
+import ./helpers {
+  edit_tree, fail_call, hard_link, link, printed, reported_in, with_program, with_tree,
+}
 import ./main
-
-// Runs a test's commands on a machine that has these files, with these contents.
-pub fn with_tree(files: [(Str, Str)], scene: fn()) {
-  contents = files.map(file => (file.0, file.1.bytes))
-  scenarios.run(main.main, autostart: false, files: contents, scene)
-}
-
-pub fn link(at: Str, text: Str) {
-  scenarios.main_host().edit_disk(disk => {
-    with Fs, Disk, FileInfo, FileControl = edit disk {
-      file_details.make_symlink(system.any_path(text), system.any_path(at))
-    }
-  })
-}
-
-pub fn hard_link(at: Str, to: Str) {
-  scenarios.main_host().edit_disk(disk => {
-    with Fs, Disk, FileInfo, FileControl = edit disk {
-      file_details.make_hard_link(system.any_path(to), system.any_path(at))
-    }
-  })
-}
-
-// A space stands for the tab, and a semicolon for the line's end.
-pub fn printed(lines: Str, stderr: Str = "", exit_code: u8 = 0) -> CommandResult {
-  CommandResult { exit_code, stdout: lines.replace("; ", "\n").replace(" ", "\t") + "\n", stderr }
-}
 
 fn with_home(scene: fn()) {
   files = [
-    ("home/note", "hello"),
-    ("home/data/photo", ""),
-    ("home/data/old/scan", "é\n"),
-    ("home/data-old", "xy"),
-    ("home/docs/cv", "c"),
+    "home/note=hello",
+    "home/data/photo",
+    "home/data/old/scan=é\n",
+    "home/data-old=xy",
+    "home/docs/cv=c",
   ]
 
   with_tree(files, scene)
@@ -94,7 +69,7 @@ test "under a depth limit, names go by the path that their folder is read by" wi
 }
 
 test "a path and a detail are each quoted, unless fields end in NUL" with scenarios {
-  with_tree([("\"q/a\tb", "1"), ("\"q/n\nl/x", "22")], () => {
+  with_tree(["\"q/a\tb=1", "\"q/n\nl/x=22"], () => {
     expect run_command(`-m '"q' './"q'`) == printed(
       `folder "\"q" read; file "\"q/a\tb" 1; folder "\"q/n\nl" read; file "\"q/n\nl/x" 2; `
         + `same ./"q "\"q"`
@@ -112,13 +87,11 @@ test "a path and a detail are each quoted, unless fields end in NUL" with scenar
 }
 
 test "hard links, links and pipes each have a line" with scenarios {
-  with_tree([("r/a/x", "abc")], () => {
+  with_tree(["r/a/x=abc"], () => {
     hard_link("r/y", "r/a/x")
     link("r/l", "a")
     link("r/bad", "gone")
-    scenarios.main_host().edit_disk(disk => {
-      with Fs, Disk, FileInfo, FileControl = edit disk { file_details.make_pipe("r/p", 0o600) }
-    })
+    edit_tree(:pipe("r/p"))
 
     top = "folder r read; folder r/a read"
     expect run_command("-m r")
@@ -135,7 +108,7 @@ test "hard links, links and pipes each have a line" with scenarios {
 
 test "a link that closes a loop is the same as its folder, and a cycle has its text"
     with scenarios {
-  with_tree([("site/releases/v2/app", "1")], () => {
+  with_tree(["site/releases/v2/app=1"], () => {
     link("site/current", "releases/v2")
     link("site/releases/v2/up", "../..")
     link("site/c", "c")
@@ -149,8 +122,8 @@ test "a link that closes a loop is the same as its folder, and a cycle has its t
 }
 
 test "a path that stands for a link and its target has the target's line" with scenarios {
-  with_tree([("disk/photo", "1")], () => {
-    scenarios.main_host().edit_disk(disk => { disk.folders["home"] = true })
+  with_tree(["disk/photo=1"], () => {
+    edit_tree(:folder("home"))
     link("home/data", "../disk")
     through = "folder home read; folder home/data read; file home/data/photo 1"
     disk = "folder disk read; file disk/photo 1; folder home read"
@@ -170,7 +143,7 @@ test "a path that stands for a link and its target has the target's line" with s
 }
 
 test "a start that's a broken link has the first row that fits" with scenarios {
-  with_tree([("r/file", "")], () => {
+  with_tree(["r/file"], () => {
     link("r/bad", "gone")
     missing = "can't read: r/bad: no such file or folder\n"
     expect run_command("-m r/bad") == printed("unreadable r/bad -", missing, 1)
@@ -185,11 +158,8 @@ test "a start that's a broken link has the first row that fits" with scenarios {
 }
 
 test "a folder that can't be opened has failed" with scenarios {
-  with_tree([("r/shut/file", "")], () => {
-    scenarios.main_host().edit_disk(disk => {
-      with Fs, Disk, FileInfo, FileControl = edit disk { file_details.chmod("r/shut", 0) }
-    })
-
+  with_tree(["r/shut/file"], () => {
+    edit_tree(:close("r/shut"))
     expect run_command("-m r")
       == printed("folder r read; folder r/shut failed", run_command("r").stderr, 1)
   })
@@ -212,9 +182,7 @@ fn main_with_shut_links() -> u8 {
   with FileInfo = ShutLinks {} { main.main() }
 }
 
-fn with_shut_links(scene: fn()) {
-  scenarios.run(main_with_shut_links, autostart: false, files: [("r/lib/file", "".bytes)], scene)
-}
+fn with_shut_links(scene: fn()) { with_program(main_with_shut_links, ["r/lib/file"], scene) }
 
 fn denied(path: Str) -> Text { "can't read: {path}: {system.FsError.denied}\n" }
 
@@ -257,21 +225,21 @@ test "a link's text isn't missed if its path's line is for what it leads to" wit
 }
 
 test "whichever call on the disk fails, the manifest is whole or shows the one gap" with scenarios {
-  with_tree([("r/a/file", "1"), ("out/other", "22")], () => {
+  with_tree(["r/a/file=1", "out/other=22"], () => {
     link("r/out", "../out")
     link("r/bad", "gone")
     arguments = each("-m -j 2 r", "-m -L -j 2 r")
     whole = run_command(arguments)
     results = List.filled_by(30, call => {
-      scenarios.main_host().edit_disk(disk => { disk.failing_calls = [call] })
+      fail_call(call)
       run_command(arguments)
     })
 
     expect results[0] != whole and results[29] == whole  // So every call has had its turn.
     for result in results.filter(result => result != whole) {
-      reported = result.stderr.lines().filter_map(line => line.strip_prefix("can't read: "))
+      reported = reported_in(result)
       expect result.exit_code == 1 and reported.size == 1
-      missed = reported[0].cut(':').0
+      missed = reported[0]
       lines = result.stdout.lines()
       expect lines.filter(line => not whole.stdout.lines().has(line)) is [gap]
         and (gap == "unreadable\t{missed}\t-" or gap == "folder\t{missed}\tfailed")

@@ -1,10 +1,7 @@
 // Compares the whole program with a plain walk, on generated tangles of links. The plain walk is in
 // turn compared with a search that tries every path.
-import file_details
-import system
-import unix { FileControl, FileInfo }
 import server/scenarios { CommandResult, run_command }
-import ./main
+import ./helpers { DiskEdit, edit_tree, with_tree }
 
 // Every tree has these folders and files. In the model, an object is known by its real path.
 const folders: List<Text> = ["m", "m/lib", "m/lib/d", "m/d", "m-old", "m-old/lib", "m-old/lib/lib"]
@@ -295,15 +292,12 @@ fn Run.leads_to(self, from: Text, goal: Text, entered: Map<Text, Text>) -> Bool 
   reached.has(goal)
 }
 
-pub fn Run.make_links(self) {
-  for path, link in @links_by_path() {
-    at = system.any_path(path)
-    if link is :hard(file) {
-      file_details.make_hard_link(system.any_path(files[file]), at)
-    } else {
-      file_details.make_symlink(system.any_path(@link_text(path)), at)
-    }
-  }
+pub fn Run.link_edits(self) -> List<DiskEdit> {
+  @links_by_path().map((path, link) => if link is :hard(file) {
+    DiskEdit.hard_link(path, files[file])
+  } else {
+    DiskEdit.link(path, @link_text(path))
+  })
 }
 
 pub fn Run.patterns(self) -> List<Text> {
@@ -325,18 +319,11 @@ pub fn Run.options(self) -> Text {
 
 // Runs a test's commands on a machine that has this tangle. Each file holds its own path.
 pub fn Run.with_tangle(self, scene: fn()) {
-  scenarios.run(
-    main.main,
-    autostart: false,
-    files: files.map(path => (path[..], path.bytes)),
-    () => {
-      scenarios.main_host().edit_disk(disk => {
-        with Fs, Disk, FileInfo, FileControl = edit disk { @make_links() }
-      })
-
-      scene()
-    },
-  )
+  filled = files.map(path => "{path}={path}")
+  with_tree(filled.map(file => file[..]), () => {
+    for change in @link_edits() { edit_tree(change) }
+    scene()
+  })
 }
 
 test "the list and the report are the model's" (run: Run) with scenarios {

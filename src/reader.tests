@@ -1,5 +1,6 @@
 import system { FakeDisk }
 import unix { FileControl }
+import ./helpers { apply }
 import ./listing { Problem }
 import ./many_disks { ManyDisks }
 import ./route { Route }
@@ -29,8 +30,8 @@ fn refusal(job: Job, follows_links: Bool) -> Problem? {
 
 test "a followed link leads to its target's id, and any other is an object itself" {
   Fs.files["r/file"] = []
-  file_details.make_symlink("..", "r/up")
-  file_details.make_symlink("file", "r/link")
+  apply(:link("r/up", ".."))
+  apply(:link("r/link", "file"))
   file = look_up_start("r/file")
   expect targets("r", true) == [file, file, folder_at(".", "/here".bytes)]
   expect targets("r", false) is [first, :file(link, _), :file(_, _)]
@@ -48,16 +49,16 @@ fn kinds(reader: Reader) -> List<FileKind?> {
 
 test "a file has its size, and a followed link has its target's kind" {
   Fs.files["r/a"] = "abc".bytes
-  file_details.make_pipe("r/b", 0o600)
-  file_details.make_symlink("a", "r/c")
-  file_details.make_symlink("/dev/null", "r/d")
+  apply(:pipe("r/b"))
+  apply(:link("r/c", "a"))
+  apply(:link("r/d", "/dev/null"))
   expect kinds(Reader { follows_links: true, tells_kinds: true })
     == [:regular(3), :special, :regular(3), :special]
 }
 
 test "a link's text is read only if it's asked for, and a failure keeps the link" {
   io.make_folders("r")
-  file_details.make_symlink("../gone", "r/a")
+  apply(:link("r/a", "../gone"))
   expect kinds(Reader { follows_links: false }) == [none]
   expect FileInfo.read_link_in never called
 
@@ -70,9 +71,9 @@ test "a link's text is read only if it's asked for, and a failure keeps the link
 test "a link that leads nowhere is broken, or part of a cycle" {
   Fs.files["file"] = []
   io.make_folders("r")
-  file_details.make_symlink("gone", "r/a")
-  file_details.make_symlink("../file/x", "r/b")
-  file_details.make_symlink("c", "r/c")
+  apply(:link("r/a", "gone"))
+  apply(:link("r/b", "../file/x"))
+  apply(:link("r/c", "c"))
   expect targets("r", true) == [
     :problem(:broken_link("gone".bytes)),
     :problem(:broken_link("../file/x".bytes)),
@@ -83,22 +84,22 @@ test "a link that leads nowhere is broken, or part of a cycle" {
 test "a link into a closed folder isn't called broken" {
   Fs.files["closed/file"] = []
   io.make_folders("r")
-  file_details.make_symlink("../closed/file", "r/a")
-  file_details.chmod("closed", 0)
+  apply(:link("r/a", "../closed/file"))
+  apply(:close("closed"))
   expect targets("r", true) == [:problem(:unreadable(:denied))]
 }
 
 test "a folder that can't be read says why" {
   io.make_folders("r")
   job = job_for("r")
-  file_details.chmod("r", 0)
+  apply(:close("r"))
   expect refusal(job, true) == :unreadable(:denied)
   expect look_up_start("gone") == :problem(:unreadable(:missing))
 }
 
 test "a folder without a usable real path is left to be opened through its link" {
   io.make_folders("r/a")
-  file_details.make_symlink("a", "r/b")
+  apply(:link("r/b", "a"))
   Disk.real_path.answer_next(:failed(:denied))
   folder = folder_at("r/a", none)
   expect targets("r", true) == [folder, folder]
@@ -109,7 +110,7 @@ test "a folder that a link has replaced isn't read" {
   io.make_folders("r")
   job = job_for("r")
   io.rename("r", "moved")
-  file_details.make_symlink("other", "r")
+  apply(:link("r", "other"))
   expect refusal(job, false) == :replaced
 }
 
@@ -136,15 +137,15 @@ type ChainEnd = folder | nothing | back_to(u8)
 
 fn make_hop(hop: Hop, from: Int, to: Int) {
   io.make_folders(system.any_path("c/{from}"))
-  link = system.any_path("c/{from}/link")
+  link = "c/{from}/link"
   match hop {
-    :relative => file_details.make_symlink(system.any_path("../{to}/link"), link)
-    :absolute => file_details.make_symlink(system.any_path("/here/c/{to}/link"), link)
-    :not_last => file_details.make_symlink(system.any_path("../{to}/link/."), link)
-    :through_same => file_details.make_symlink(system.any_path("../same/{to}/link"), link)
+    :relative => apply(:link(link, "../{to}/link"))
+    :absolute => apply(:link(link, "/here/c/{to}/link"))
+    :not_last => apply(:link(link, "../{to}/link/."))
+    :through_same => apply(:link(link, "../same/{to}/link"))
     :hard_linked => {
-      file_details.make_symlink(system.any_path("../{to}"), system.any_path("c/{from}/next"))
-      file_details.make_hard_link("c/shared", link)
+      apply(:link("c/{from}/next", "../{to}"))
+      apply(:hard_link(link, "c/shared"))
     }
   }
 }
@@ -156,8 +157,8 @@ test "a chain of links is called a cycle just if it leads back into itself" (
   end: ChainEnd,
 ) {
   io.make_folders("c")
-  file_details.make_symlink(".", "c/same")
-  file_details.make_symlink("next/link", "c/shared")
+  apply(:link("c/same", "."))
+  apply(:link("c/shared", "next/link"))
   kinds = [first] + others
   hops = List.filled_by(length, at => kinds[at % kinds.size])
   for at, hop in hops {
@@ -227,7 +228,7 @@ fn make_ring() {
       ("link", "file"),
       ("broken", "gone"),
     ] {
-      file_details.make_symlink(system.any_path(text), system.any_path("ring/{at}/{name}"))
+      apply(:link("ring/{at}/{name}", text))
     }
   }
 }
@@ -253,7 +254,7 @@ test "a path is looked up however long it is, and however many links it passes t
 
 test "a cycle at the end of such a path is a failure" {
   make_ring()
-  file_details.make_symlink("cycle", "ring/0/cycle")
+  apply(:link("ring/0/cycle", "cycle"))
   var real_paths = RealPaths.new()
   expect real_paths.id_at("ring/0{"/stay".repeat(50)}/cycle", follow: true) fails io.Error {
     reason: :invalid,

@@ -1,5 +1,5 @@
 import server/scenarios { CommandResult, run_command }
-import ./manifest { hard_link, link, printed, with_tree }
+import ./helpers { hard_link, link, printed, with_tree }
 
 fn trimmed(starts: [Str], path: Str) -> Text {
   missing = starts.map(start => Start { path: start.bytes, object: none })
@@ -80,10 +80,10 @@ test "no start is trimmed into one that stays whole" {
 // The tests from here on run the real main on a simulated machine.
 fn with_snapshot(scene: fn()) {
   files = [
-    ("snap/monday/home/note", "hello"),
-    ("snap/monday/home/data/photo", ""),
-    ("snap/monday/home/cache/x", "1"),
-    ("zone/etc/hosts", "ab"),
+    "snap/monday/home/note=hello",
+    "snap/monday/home/data/photo",
+    "snap/monday/home/cache/x=1",
+    "zone/etc/hosts=ab",
   ]
 
   with_tree(files, scene)
@@ -131,13 +131,13 @@ test "the manifest is trimmed, but not the report" with scenarios {
 }
 
 test "a path is quoted as it stands after trimming" with scenarios {
-  with_tree([("snap/\"q/a", "1"), ("t\tb/plain/c", "22")], () => {
+  with_tree(["snap/\"q/a=1", "t\tb/plain/c=22"], () => {
     expect run_command("-t 'snap/\"q' 't\tb/plain'") == printed(`"\"q"; "\"q/a"; plain; plain/c`)
   })
 }
 
 test "a same line's detail is trimmed, but never a link's text" with scenarios {
-  with_tree([("snap/site/releases/v2/app", "1")], () => {
+  with_tree(["snap/site/releases/v2/app=1"], () => {
     link("snap/site/current", "releases/v2")
     link("snap/site/bad", "snap/site/gone")
     expect run_command("-t -m snap/site") == printed(
@@ -154,8 +154,8 @@ test "a same line's detail is trimmed, but never a link's text" with scenarios {
 }
 
 test "a start stays whole if trimming would put two objects in one place" with scenarios {
-  files = [("old/home/note", "before"), ("home/note", "mine"), ("home/sub/s", "s")]
-  with_tree(files + [("snap/etc/hosts", "h")], () => {
+  files = ["old/home/note=before", "home/note=mine", "home/sub/s=s"]
+  with_tree(files + ["snap/etc/hosts=h"], () => {
     expect run_command("-t -m old/home home/.") == printed(
       "folder home/. read; file home/./note 4; folder home/./sub read; file home/./sub/s 1; "
         + "folder old/home read; file old/home/note 6"
@@ -174,7 +174,7 @@ test "a start stays whole if trimming would put two objects in one place" with s
 
 // The simulated machine has a folder `data` of its own.
 test "it's a clash with `.` only if that has the same name in it" with scenarios {
-  with_tree([("/old/home/note", "before"), ("home/note", "mine")], () => {
+  with_tree(["/old/home/note=before", "home/note=mine"], () => {
     expect run_command("-t -s data . ../old/home")
       == printed(".; ../old/home; ../old/home/note; ./home; ./home/note")
     expect run_command("-t -s data -s home . ../old/home") == printed(".; home; home/note")
@@ -182,7 +182,7 @@ test "it's a clash with `.` only if that has the same name in it" with scenarios
 }
 
 test "a start stays whole if it would be in the way of another" with scenarios {
-  files = [("home/sub/s", ""), ("old/home/note", ""), ("file/home", ""), ("other/x", "")]
+  files = ["home/sub/s", "old/home/note", "file/home", "other/x"]
   with_tree(files, () => {
     rest = "home/sub/.; home/sub/./s"
 
@@ -197,27 +197,27 @@ test "a start stays whole if it would be in the way of another" with scenarios {
 }
 
 test "a name that isn't in the list is a clash too, with or without -m" with scenarios {
-  with_tree([("/old/home/note", ""), ("a", "")], () => {
+  with_tree(["/old/home/note", "a"], () => {
     if each(true, false) { hard_link("home", "a") } else { link("home", "gone") }
     expect run_command("-t -L -s data . /old/home").stdout == ".\n./a\n/old/home\n/old/home/note\n"
   })
 }
 
 test "an absolute path has its place below the restore's folder" with scenarios {
-  with_tree([("/srv/a", ""), ("/old/srv/a", "")], () => {
+  with_tree(["/srv/a", "/old/srv/a"], () => {
     expect run_command("-t /srv/. /old/srv") == printed("/old/srv; /old/srv/a; /srv/.; /srv/./a")
   })
 }
 
 test "one object may have one place under two paths" with scenarios {
-  with_tree([("home/note", "")], () => {
+  with_tree(["home/note"], () => {
     expect run_command("-t -m /here/home home/.")
       == printed("folder home read; same home/. home; file home/note 0")
   })
 }
 
 test "a folder is in the way if its files are restored through another name" with scenarios {
-  with_tree([("old/home/sub/x", ""), ("home/sub/x/y", "")], () => {
+  with_tree(["old/home/sub/x", "home/sub/x/y"], () => {
     rest = "home/sub/x/.; home/sub/x/./y"
     expect run_command("-t -d 1 old/home home/sub/x/.") == printed("home; home/sub; {rest}")
     expect run_command("-t -d 1 old/home ./old/home/sub home/sub/x/.")
@@ -226,14 +226,14 @@ test "a folder is in the way if its files are restored through another name" wit
 }
 
 test "a start that stays whole can clash in its turn" with scenarios {
-  with_tree([("a/x/f", ""), ("x/f", ""), ("b/a/x/f", "")], () => {
+  with_tree(["a/x/f", "x/f", "b/a/x/f"], () => {
     expect run_command("-t -d 0 ./a/x b/a x/.") == printed("./a/x; a; x/.")
     expect run_command("-t -d 1 ./a/x b/a x/.") == printed("./a/x; ./a/x/f; b/a; b/a/x; x/.; x/./f")
   })
 }
 
 test "a start doesn't count for a path that has `..` after it" with scenarios {
-  with_tree([("snap/home/data/photo", "p"), ("mnt/disk/d", "dd"), ("snap/etc/hosts", "h")], () => {
+  with_tree(["snap/home/data/photo=p", "mnt/disk/d=dd", "snap/etc/hosts=h"], () => {
     home = "home; home/data; home/data/photo"
     expect run_command("-t snap/home snap/home/../../mnt/disk") == printed("disk; disk/d; {home}")
     expect run_command("-t snap/home snap/home/../../mnt/disk/.")
@@ -246,7 +246,7 @@ test "a start doesn't count for a path that has `..` after it" with scenarios {
 }
 
 test "folders with one last name are never merged, and spellings of one folder are" with scenarios {
-  with_tree([("a/home/x", "1"), ("b/home/x", "22"), ("zone/etc", "")], () => {
+  with_tree(["a/home/x=1", "b/home/x=22", "zone/etc"], () => {
     expect run_command("-t a/home b/home zone/etc")
       == printed("a/home; a/home/x; b/home; b/home/x; etc")
     expect run_command("-t -m a/home b/home") == run_command("-m a/home b/home")
@@ -263,7 +263,7 @@ test "folders with one last name are never merged, and spellings of one folder a
 }
 
 test "a start stays whole if its name is the first of one that stays whole" with scenarios {
-  files = [("a/home/x", "1"), ("b/home/x", "22"), ("c/a/y", "y"), ("zone/etc/hosts", "h")]
+  files = ["a/home/x=1", "b/home/x=22", "c/a/y=y", "zone/etc/hosts=h"]
   with_tree(files, () => {
     expect run_command("-t a/home b/home c/a zone/etc")
       == printed("a/home; a/home/x; b/home; b/home/x; c/a; c/a/y; etc; etc/hosts")
@@ -271,7 +271,7 @@ test "a start stays whole if its name is the first of one that stays whole" with
 }
 
 test "two spellings of one start share its lines" with scenarios {
-  with_tree([("snap/home/note", "hello"), ("snap/home/data/photo", "p")], () => {
+  with_tree(["snap/home/note=hello", "snap/home/data/photo=p"], () => {
     expect run_command("-t -m ./snap/home snap/home") == printed(
       "folder home read; folder home/data read; file home/data/photo 1; file home/note 5"
     )
@@ -279,7 +279,7 @@ test "two spellings of one start share its lines" with scenarios {
 }
 
 test "a missing start gives way, even if it's given first" with scenarios {
-  with_tree([("snap/home/note", "hello")], () => {
+  with_tree(["snap/home/note=hello"], () => {
     expect run_command("-t -m gone/home snap/home") == printed(
       "unreadable gone/home -; folder home read; file home/note 5",
       "can't read: gone/home: no such file or folder\n",
@@ -289,7 +289,7 @@ test "a missing start gives way, even if it's given first" with scenarios {
 }
 
 test "of two starts on the way to others, only the file stays whole" with scenarios {
-  files = [("old/home", "f"), ("old/work/plan", "p"), ("home/sub/s", "s"), ("work/sub/t", "t")]
+  files = ["old/home=f", "old/work/plan=p", "home/sub/s=s", "work/sub/t=t"]
   with_tree(files, () => {
     expect run_command("-t old/home old/work home/sub/. work/sub/.")
       == printed("home/sub/.; home/sub/./s; old/home; work; work/plan; work/sub/.; work/sub/./t")
@@ -297,7 +297,7 @@ test "of two starts on the way to others, only the file stays whole" with scenar
 }
 
 test "a file's only line may be below a same line" with scenarios {
-  with_tree([("snap/home/data/photo", "photo")], () => {
+  with_tree(["snap/home/data/photo=photo"], () => {
     expect run_command("-t -m -d 1 snap/home ./snap/home/data")
       == printed("same data home/data; file data/photo 5; folder home read; folder home/data read")
   })

@@ -1,8 +1,6 @@
 // Compares `-t` with trimming the output of a run without it, on generated tangles.
-import file_details
-import system
-import unix { FileInfo }
 import server/scenarios { CommandResult, run_command }
+import ./helpers { inode }
 import ./model { End, Run }
 
 table Spelling | before: Str | after: Str {
@@ -40,14 +38,6 @@ fn place(path: Str) -> List<Text> {
   }
 
   names
-}
-
-fn inode(path: Str, follow: Bool) -> Int? {
-  scenarios.main_host().edit_disk(disk => {
-    with Fs, Disk, FileInfo = edit disk {
-      file_details.metadata(system.any_path(path), follow)?.inode catch _ { none }
-    }
-  })
 }
 
 // What a restore puts somewhere: a line, a start, or a folder that a start's path passes through.

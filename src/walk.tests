@@ -1,8 +1,8 @@
-import file_details
 import io
 import sim
 import system { FakeDisk }
 import unix { FileControl, FileInfo }
+import ./helpers { apply }
 import ./model { Run }
 import ./output
 import ./reader { Reader }
@@ -30,12 +30,12 @@ with Fs, Disk, FileInfo, FileControl = FakeDisk.new(), Reads = ReadLog {}
 // Three folders race to find `shared`, which is outside the tree and leads back into it.
 fn make_tangle() {
   for path in ["r/a/file", "r/b/deep/file", "r/c/file", "shared/inner/file"] { Fs.files[path] = [] }
-  file_details.make_symlink("../../shared", "r/a/z")
-  file_details.make_symlink("../../shared", "r/b/y")
-  file_details.make_symlink("../../shared", "r/c/x")
-  file_details.make_symlink("../../shared/inner", "r/c/inner")
-  file_details.make_symlink("../r", "shared/back")
-  file_details.make_hard_link("r/b/deep/file", "r/c/hard")
+  apply(:link("r/a/z", "../../shared"))
+  apply(:link("r/b/y", "../../shared"))
+  apply(:link("r/c/x", "../../shared"))
+  apply(:link("r/c/inner", "../../shared/inner"))
+  apply(:link("shared/back", "../r"))
+  apply(:hard_link("r/c/hard", "r/b/deep/file"))
 }
 
 const tangle_paths =
@@ -83,9 +83,9 @@ test "in any order of the readers, no inode is read twice and the paths are the 
 
 test "in any order, a folder that's reached again with more depth left isn't read again" {
   for path in ["r/file", "x/y/z/a/b/c/too-deep"] { Fs.files[path] = [] }
-  file_details.make_symlink("../x/y/z", "r/link")
-  file_details.make_symlink("y/z", "x/near")
-  file_details.make_symlink("..", "x/y/z/a/up")
+  apply(:link("r/link", "../x/y/z"))
+  apply(:link("x/near", "y/z"))
+  apply(:link("x/y/z/a/up", ".."))
 
   // The second route to the folder comes in the round that reads it, or in the next.
   far = each("x/near", "x/y/z")
@@ -97,7 +97,7 @@ test "in any order, a folder that's reached again with more depth left isn't rea
 
 test "in any order on a drawn tangle, the plain walk's folders are read once each" (drawn: Run) {
   for path in model.files { Fs.files[path] = [] }
-  drawn.make_links()
+  for change in drawn.link_edits() { apply(change) }
   outcome = Plan {
     starts: drawn.starts().map(start => start.0),
     readers: drawn.readers,
@@ -113,7 +113,7 @@ test "in any order on a drawn tangle, the plain walk's folders are read once eac
 
 test "in any order on a drawn tangle, the manifest is the model's" (drawn: Run) {
   for path in model.files { Fs.files[path] = path.bytes }
-  drawn.make_links()
+  for change in drawn.link_edits() { apply(change) }
   outcome = Plan {
     starts: drawn.starts().map(start => start.0),
     readers: drawn.readers,

@@ -18,16 +18,10 @@ fn run_with_change(
   (result, changed is not none)
 }
 
-// Linux gives a renamed file a new change time, but the fake only does that for a write.
-fn rename(from: Str, to: Str) {
-  move(from, to)
-  write(to)
-}
-
 // Does what two saves in a row do on a real disk. The first file is replaced by a new one, and the
 // inode that this frees goes to the file that replaces the second.
 fn pass_inode(from: Str, to: Str) {
-  rename(from, to)
+  move(from, to)
   write(from)
 }
 
@@ -55,8 +49,6 @@ type Kind = file | folder | link
 
 // A folder is made empty, and a link leads to nothing.
 fn make(path: Str, kind: Kind) {
-  // By itself, the fake's clock only moves for a write.
-  scenarios.main_host().edit_disk(disk => { disk.time += 1 })
   match kind {
     :file => write(path, "")
     :folder => edit_tree(:folder(path))
@@ -370,7 +362,7 @@ test "a file that's saved between the looks at its two names is reported" with s
 
   results = results_with_change(
     () => for path in ["t/f", "t/.f"] { write(path) },
-    () => move("t/.f", "t/f"),  // The clock hasn't moved, so the file keeps its change time.
+    () => move("t/.f", "t/f"),
     "{option} t",
   )
 
@@ -417,7 +409,7 @@ type Change =
   | save(File, File)  // as an editor does, by renaming a new file over each
   | move_over(File, File)
   | write(File)
-  | touch(Folder)  // changes the folder's times, and leaves the same names in it
+  | touch(Folder)  // moves a file into the folder and back, which leaves the same names in it
 
 type Operation = Int where 1 <= it <= 60
 
@@ -452,13 +444,13 @@ fn Change.make(self) {
     :pass_inode(from, to) => pass_inode(from.path, to.path)
     :save(first, second) => for file in [first, second] {
       write("draft")
-      rename("draft", file.path)
+      move("draft", file.path)
     }
-    :move_over(from, to) => rename(from.path, to.path)
+    :move_over(from, to) => move(from.path, to.path)
     :write(file) => write(file.path)
     :touch(folder) => {
-      rename(File.top.path, "{folder.path}/visitor")
-      rename("{folder.path}/visitor", File.top.path)
+      move(File.top.path, "{folder.path}/visitor")
+      move("{folder.path}/visitor", File.top.path)
     }
   }
 }
@@ -580,7 +572,6 @@ data Shuffle {
   operation: Operation,
 }
 
-// The clock stands still here, so change times tell nothing.
 test "a name is only taken for one that leads to the same object when the walk ends" (
   shuffle: Shuffle,
   is_manifest: Bool,

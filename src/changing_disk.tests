@@ -3,7 +3,8 @@ import sim
 import system
 import server/scenarios { CommandResult, run_command }
 import ./helpers {
-  edit_tree, fail_call, hard_link, inode, link, move, printed, reported_in, with_tree, write,
+  at_each_call, edit_tree, fail_call, hard_link, has_call_failed, inode, link, move, printed,
+  reported_in, with_tree, write,
 }
 
 // Returns how a command ended, and whether it got as far as the operation that the change is
@@ -18,31 +19,46 @@ fn run_with_change(
   (result, changed is not none)
 }
 
+// Returns each way that a command ends, with the change before each call on the disk in turn.
+fn results_with_change(
+  make_tree: fn(),
+  change: concurrent fn(),
+  arguments: Text = "r",
+) -> List<CommandResult> {
+  results = at_each_call(calls => with_tree(() => {
+    make_tree()
+    run_with_change(arguments, calls + 1, change)
+  }))
+
+  Set.of(results).keys()
+}
+
+fn taken_for(path: Str, listed_as: Str) -> Text {
+  "can't read: {path}: it was taken for {listed_as}, and one of them has changed\n"
+}
+
+// The exit code is 1 just if something has a `can't read`.
+fn has_right_exit_code(result: CommandResult) -> Bool {
+  result.exit_code == if reported_in(result).is_empty() { 0 } else { 1 }
+}
+
+// Returns each path's kind and detail.
+fn lines_by_path(result: CommandResult) -> Map<Text, (Text, Text)> {
+  var lines = Map<Text, (Text, Text)>()
+  for line in result.stdout.lines() {
+    [kind, path, detail] = line.split('\t').list() else panic("not three fields")
+    expect not lines.has(path)
+    lines[path] = (kind, detail)
+  }
+
+  lines
+}
+
 // Does what two saves in a row do on a real disk. The first file is replaced by a new one, and the
 // inode that this frees goes to the file that replaces the second.
 fn pass_inode(from: Str, to: Str) {
   move(from, to)
   write(from)
-}
-
-test "a file that gets another's inode during the walk is listed or reported" with scenarios {
-  files = ["r/a/first", "r/b/second"]
-  with_tree(files, () => {
-    operation = each(1..=30)
-    (result, is_changed) =
-      run_with_change("-j 1 r", operation, () => pass_inode("r/b/second", "r/a/first"))
-    if operation == 30 { expect not is_changed }  // So every call has had its turn.
-    if result.exit_code == 0 {
-      expect result == CommandResult { stdout: "r\nr/a\nr/a/first\nr/b\nr/b/second\n" }
-      return
-    }
-
-    expect result == CommandResult {
-      exit_code: 1,
-      stdout: "r\nr/a\nr/a/first\nr/b\n",
-      stderr: "can't read: r/b/second: it was taken for r/a/first, and one of them has changed\n",
-    }
-  })
 }
 
 type Kind = file | folder | link
@@ -67,28 +83,18 @@ fn free_inode(path: Str, kind: Kind) {
   move("draft", path)
 }
 
-// Returns each way that a command ends, with the change before each call on the disk in turn.
-fn results_with_change(
-  make_tree: fn(),
-  change: concurrent fn(),
-  arguments: Text = "r",
-) -> List<CommandResult> {
-  var results = List<CommandResult>(), operation = 0, is_changed = true
-  while is_changed {
-    operation += 1
-    with_tree(() => {
-      make_tree()
-      (result, came_in_time) = run_with_change(arguments, operation, change)
-      results.push_unique(result)
-      is_changed = came_in_time
-    })
-  }
+test "a file that gets another's inode during the walk is listed or reported" with scenarios {
+  results = results_with_change(
+    () => for path in ["r/a/first", "r/b/second"] { write(path, "") },
+    () => pass_inode("r/b/second", "r/a/first"),
+    "-j 1 r",
+  )
 
-  results
-}
-
-fn taken_for(path: Str, listed_as: Str) -> Text {
-  "can't read: {path}: it was taken for {listed_as}, and one of them has changed\n"
+  rest = "r\nr/a\nr/a/first\nr/b\n"
+  expect results == [
+    CommandResult { stdout: "{rest}r/b/second\n" },
+    CommandResult { exit_code: 1, stdout: rest, stderr: taken_for("r/b/second", "r/a/first") },
+  ]
 }
 
 test "a folder that takes over the inode of one that was read is reported" with scenarios {
@@ -129,75 +135,110 @@ test "a link to nothing that takes over an inode is reported" with scenarios {
   ]
 }
 
-test "whatever takes over whatever's inode, no name that stays is left out silently"
-    with scenarios {
+// A new object at `to` gets the inode of the old one at `from`, which is replaced or removed.
+data Takeover {
+  from: Text,
+  to: Text,
+  old_kind: Kind,
+  new_kind: Kind,
+  is_from_removed: Bool,
+  holds_file: Bool,  // `to` is a folder, with a file in it
+}
+
+fn each_takeover() -> Takeover {
   (from, to) = each(("r/a/x", "r/b/c/y"), ("r/a/x", "r/b/y"), ("r/b/y", "r/a/x"))
   (old_kind, new_kind) = (each(Kind.all), each(Kind.all))
   is_from_removed = each(false, true)
-  results = results_with_change(
+  holds_file = new_kind is :folder and each(false, true)
+  Takeover { from, to, old_kind, new_kind, is_from_removed, holds_file }
+}
+
+fn Takeover.make_new(self) {
+  make(@to, @new_kind)
+  if @holds_file { write("{@to}/file") }
+}
+
+fn Takeover.results(self, arguments: Text) -> List<CommandResult> {
+  results_with_change(
     () => {
       make_folders(["r", "r/a", "r/b", "r/b/c"])
-      make(from, old_kind)
-      make(to, new_kind)
-      if new_kind is :folder { write("{to}/file") }
+      make(@from, @old_kind)
+      @make_new()
     },
     () => {
-      move(to, "aside")
-      free_inode(from, old_kind)
-      if is_from_removed { move(from, "removed") }
-      make(to, new_kind)
-      if new_kind is :folder { write("{to}/file") }
+      move(@to, "aside")
+      free_inode(@from, @old_kind)
+      if @is_from_removed { move(@from, "removed") }
+      @make_new()
     },
+    arguments,
   )
+}
+
+test "whatever takes over whatever's inode, no name that stays is left out silently"
+    with scenarios {
+  takeover = each_takeover()
+  (from, to) = (takeover.from, takeover.to)
 
   // These names are there throughout, so no moment is too late for them.
-  names: List<Str> = if is_from_removed { [to] } else { [from, to] }
-  for result in results {
+  names: List<Str> = if takeover.is_from_removed { [to] } else { [from, to] }
+  for result in takeover.results("r") {
     listed = result.stdout.lines()
     reported = reported_in(result)
-    expect result.exit_code == if reported.is_empty() { 0 } else { 1 }
+    expect has_right_exit_code(result)
     expect names.all(path => listed.has(path) or reported.has(path))
-    if new_kind is :folder { expect listed.has("{to}/file") or reported.has(to) }
+    if takeover.holds_file { expect listed.has("{to}/file") or reported.has(to) }
   }
 }
 
-// Passes an inode on before one call on the disk, and counts the calls that fail from there.
-fn run_with_inode_passed(
-  operation: Int,
-  failing_calls: List<Int>,
-  arguments: Text = "r",
-) -> CommandResult {
-  files = ["r/a/first", "r/b/c/second"]
-  var result = CommandResult {}
-  with_tree(files, () => {
-    result = run_with_change(arguments, operation, () => {
-      pass_inode("r/a/first", "r/b/c/second")
-      for call in failing_calls { fail_call(call) }
-    }).0
-  })
-
-  result
+test "in a manifest, whatever takes over whatever's inode, neither is `same`" with scenarios {
+  takeover = each_takeover()
+  for result in takeover.results("-m -j 1 r") {
+    lines = lines_by_path(result)
+    kind = lines[takeover.to].0
+    expect lines.all((_, line) => line.0 != "same")
+    expect lines.has(takeover.from) or takeover.is_from_removed
+    expect kind == takeover.new_kind.name or (kind == "unreadable" and result.exit_code == 1)
+  }
 }
 
-test "if the second look at a name fails, it's reported with the disk's reason" with scenarios {
-  no_failure = CommandResult {
-    exit_code: 1,
-    stdout: "r\nr/a\nr/a/first\nr/b\nr/b/c\n",
-    stderr: taken_for("r/b/c/second", "r/a/first"),
-  }
+// Passes an inode on at the first moment that gets it reported. Returns how the command ends with
+// each later call on the disk failing in turn, and last with none.
+fn results_with_inode_passed(arguments: Text) -> List<CommandResult> {
+  files: List<Str> = ["r/a/first", "r/b/c/second"]
+  results = at_each_call(calls => with_tree(files, () => {
+    run_with_change(arguments, calls + 1, () => pass_inode(files[0], files[1]))
+  }))
 
-  operations = List.filled_by(30, at => at + 1)
-  between_the_names = operations.first_where(at => run_with_inode_passed(at, []) == no_failure)
-    else panic("no inode was passed in time")
-  results = List.filled_by(30, call => run_with_inode_passed(between_the_names, [call]))
-  expect results.last() == no_failure  // So every call has had its turn.
+  calls_before =
+    results.find_where(result => result.exit_code == 1) else panic("no inode was passed in time")
+  at_each_call(calls => with_tree(files, () => {
+    (result, _) = run_with_change(arguments, calls_before + 1, () => {
+      pass_inode(files[0], files[1])
+      fail_call(calls)
+    })
 
-  // The run's last two calls are the second looks at the two names.
-  failure = CommandResult {
-    ..no_failure,
-    stderr: "can't read: r/b/c/second: {system.FsError.other}\n",
-  }
+    (result, has_call_failed())
+  }))
+}
 
+test "if the second look at a name fails, it's reported once, with the disk's reason"
+    with scenarios {
+  (arguments, lines) = each(
+    ("r", "r; r/a; r/a/first; r/b; r/b/c"),
+    (
+      "-m r",
+      "folder r read; folder r/a read; file r/a/first 0; folder r/b read; folder r/b/c read; "
+        + "unreadable r/b/c/second -",
+    ),
+  )
+
+  results = results_with_inode_passed(arguments)
+  no_failure = printed(lines, taken_for("r/b/c/second", "r/a/first"), 1)
+  expect results.last() == no_failure
+
+  // The run's last calls are the second looks at the two names.
+  failure = printed(lines, "can't read: r/b/c/second: {system.FsError.other}\n", 1)
   expect results.filter(result => result != no_failure).last_items(2) == [failure, failure]
 }
 
@@ -270,33 +311,6 @@ test "in a manifest, no name of the old file is the same as the new one" with sc
   expect not results.any(result => result.stdout.contains("\tr/a/new\n"))
 }
 
-test "in a manifest, whatever takes over whatever's inode, neither is `same`" with scenarios {
-  (from, to) = each(("r/a/x", "r/b/c/y"), ("r/b/y", "r/a/x"))
-  (old_kind, new_kind) = (each(Kind.all), each(Kind.all))
-  is_from_removed = each(false, true)
-  results = results_with_change(
-    () => {
-      make_folders(["r", "r/a", "r/b", "r/b/c"])
-      make(from, old_kind)
-      make(to, new_kind)
-    },
-    () => {
-      move(to, "aside")
-      free_inode(from, old_kind)
-      if is_from_removed { move(from, "removed") }
-      make(to, new_kind)
-    },
-    "-m -j 1 r",
-  )
-
-  for result in results {
-    lines = lines_by_path(result)
-    expect lines.all((_, line) => line.0 != "same")
-    expect lines.has(from) or is_from_removed
-    expect lines[to].0 == new_kind.name or (lines[to].0 == "unreadable" and result.exit_code == 1)
-  }
-}
-
 test "in a manifest, a file that grows between two of its names is still one file" with scenarios {
   results = results_with_change(
     () => {
@@ -310,22 +324,6 @@ test "in a manifest, a file that grows between two of its names is still one fil
 
   rest = "folder r read; folder r/a read; same r/a/y r/x"
   expect results == [printed("{rest}; file r/x 3"), printed("{rest}; file r/x 0")]
-}
-
-test "in a manifest, a name whose second look fails is reported once" with scenarios {
-  between_the_names = List
-      .filled_by(30, at => at + 1)
-      .first_where(at => run_with_inode_passed(at, [], "-m r").exit_code == 1)
-    else panic("no inode was passed in time")
-  results = List.filled_by(30, call => run_with_inode_passed(between_the_names, [call], "-m r"))
-  failure = printed(
-    "folder r read; folder r/a read; file r/a/first 0; folder r/b read; folder r/b/c read; "
-      + "unreadable r/b/c/second -",
-    "can't read: r/b/c/second: {system.FsError.other}\n",
-    1,
-  )
-
-  expect results.filter(result => result != results[29]).last_items(2) == [failure, failure]
 }
 
 // Puts a new link at this name in one step, as a deploy does.
@@ -466,76 +464,62 @@ fn Run.inodes(self) -> Map<Text, Int> {
   }))
 }
 
-test "whenever the tree changes, what's there throughout is listed or reported" (run: Run)
-    with scenarios {
-  files = File.all.map(file => file.path)
-  with_tree(files, () => {
-    run.make_links()
-    undisturbed = run_command(run.arguments())
-    before = run.inodes()
-    (result, _) = run_with_change(run.arguments(), run.operation, () => run.change.make())
-    after = run.inodes()
+// How a command ends without the change and with it, and the names' inodes before and after.
+data Trial {
+  undisturbed: CommandResult,
+  result: CommandResult,
+  before: Map<Text, Int>,
+  after: Map<Text, Int>,
+}
 
-    reported = reported_in(result)
-    expect result.exit_code == if reported.is_empty() { 0 } else { 1 }
-
-    // A name may go under another that led to the same object, before or after the change.
-    mentioned = result.stdout.lines() + reported
-    for name, object in after {
-      expect mentioned.any(path => before.get(path) == before[name] or after.get(path) == object)
-    }
-
-    // It's no cause for a report, or a second line, that an object changed between two of its
-    // names.
-    if run.change is :write(_) | :touch(_) { expect result == undisturbed }
+fn Run.trial(self, arguments: Text) -> Trial {
+  with_tree(File.all.map(file => file.path), () => {
+    @make_links()
+    undisturbed = run_command(arguments)
+    before = @inodes()
+    (result, _) = run_with_change(arguments, @operation, () => @change.make())
+    Trial { undisturbed, result, before, after: @inodes() }
   })
 }
 
-// Returns each path's kind and detail.
-fn lines_by_path(result: CommandResult) -> Map<Text, (Text, Text)> {
-  var lines = Map<Text, (Text, Text)>()
-  for line in result.stdout.lines() {
-    [kind, path, detail] = line.split('\t').list() else panic("not three fields")
-    expect not lines.has(path)
-    lines[path] = (kind, detail)
+test "whenever the tree changes, what's there throughout is listed or reported" (run: Run)
+    with scenarios {
+  Trial { undisturbed, result, before, after } = run.trial(run.arguments())
+  expect has_right_exit_code(result)
+
+  // A name may go under another that led to the same object, before or after the change.
+  mentioned = result.stdout.lines() + reported_in(result)
+  for name, object in after {
+    expect mentioned.any(path => before.get(path) == before[name] or after.get(path) == object)
   }
 
-  lines
+  // It's no cause for a report, or a second line, that an object changed between two of its names.
+  if run.change is :write(_) | :touch(_) { expect result == undisturbed }
 }
 
 test "whenever the tree changes, each name has one line, and `same` is true" (run: Run)
     with scenarios {
-  files = File.all.map(file => file.path)
-  arguments = "-m {run.arguments()}"
-  with_tree(files, () => {
-    run.make_links()
-    undisturbed = run_command(arguments)
-    before = run.inodes()
-    (result, _) = run_with_change(arguments, run.operation, () => run.change.make())
-    after = run.inodes()
+  Trial { undisturbed, result, before, after } = run.trial("-m {run.arguments()}")
+  expect has_right_exit_code(result)
 
-    reported = reported_in(result)
-    expect result.exit_code == if reported.is_empty() { 0 } else { 1 }
+  lines = lines_by_path(result)
+  for path, _ in lines_by_path(undisturbed) {
+    expect lines.has(path) or (run.change is :move_over(from, _) and from.path == path)
+  }
 
-    lines = lines_by_path(result)
-    for path, _ in lines_by_path(undisturbed) {
-      expect lines.has(path) or (run.change is :move_over(from, _) and from.path == path)
-    }
+  for path, (kind, detail) in lines {
+    if kind == "unreadable" { expect reported_in(result).has(path) }
+    if kind != "same" { continue }
+    expect lines[detail].0 is "folder" | "file" | "link"
+    expect [before, after].any(
+      inodes => inodes.has(path) and inodes.get(path) == inodes.get(detail)
+    )
+  }
 
-    for path, (kind, detail) in lines {
-      if kind == "unreadable" { expect reported.has(path) }
-      if kind != "same" { continue }
-      expect lines[detail].0 is "folder" | "file" | "link"
-      expect [before, after].any(
-        inodes => inodes.has(path) and inodes.get(path) == inodes.get(detail)
-      )
-    }
-
-    if run.change is :write(_) | :touch(_) {
-      expect result.stdout.replace("\t3\n", "\t0\n") == undisturbed.stdout
-      expect result.stderr == undisturbed.stderr
-    }
-  })
+  if run.change is :write(_) | :touch(_) {
+    expect result.stdout.replace("\t3\n", "\t0\n") == undisturbed.stdout
+    expect result.stderr == undisturbed.stderr
+  }
 }
 
 // A name that can be made to lead somewhere else. What it leads to is kept outside the tree.
@@ -591,8 +575,7 @@ test "a name is only taken for one that leads to the same object when the walk e
     // That folder is read last, so without this name the change came after the walk.
     if not result.stdout.contains("in-time") { return }
 
-    reported = reported_in(result)
-    expect result.exit_code == if reported.is_empty() { 0 } else { 1 }
+    expect has_right_exit_code(result)
 
     lines = if is_manifest { lines_by_path(result) } else { Map() }
     for path, (kind, detail) in lines {

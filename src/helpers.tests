@@ -3,7 +3,7 @@ import file_details
 import io
 import system { any_path }
 import unix { FileControl, FileInfo }
-import server/scenarios { CommandResult }
+import server/scenarios { CommandResult, run_command }
 import ./main
 
 pub type DiskEdit =
@@ -28,22 +28,25 @@ pub fn apply(change: DiskEdit) {
 
 // Runs a test's commands on a simulated machine, which the helpers below this one work on. A file
 // is given as `PATH=CONTENTS`, or as `PATH` if it's empty, and a link as its path and its text.
-pub fn with_tree(files: [Str] = [], links: [(Str, Str)] = [], scene: fn()) {
+pub fn with_tree<R>(files: [Str] = [], links: [(Str, Str)] = [], scene: fn() -> R) -> R {
   with_program(main.main, files, links, scene)
 }
 
 // Does the same for a main that's wrapped in providers of the test's own.
-pub fn with_program(
+pub fn with_program<R>(
   program: concurrent fn() -> u8,
   files: [Str],
   links: [(Str, Str)] = [],
-  scene: fn(),
-) {
+  scene: fn() -> R,
+) -> R {
   contents = files.map(file => (file.cut('=').0, (file.cut('=').1 else "").bytes))
+  var result: R? = none
   scenarios.run(program, autostart: false, files: contents, () => {
     for (at, text) in links { link(at, text) }
-    scene()
+    result = some(scene())
   })
+
+  result else panic("the scene has run")
 }
 
 pub fn edit_tree(change: DiskEdit) {
@@ -63,6 +66,33 @@ pub fn write(path: Str, contents: Str = "new") {
 // Makes one call on the disk fail, after this many more have worked.
 pub fn fail_call(after: Int) {
   scenarios.main_host().edit_disk(disk => { disk.failing_calls = [after] })
+}
+
+// Returns true once the call that `fail_call` chose has been made.
+pub fn has_call_failed() -> Bool {
+  scenarios.main_host().edit_disk(disk => disk.failing_calls.is_empty())
+}
+
+// Disturbs each of a command's calls on the disk in turn. `run` is told how many calls to let by,
+// and returns how the command ended and whether it got any further. So the last run is an
+// undisturbed one.
+pub fn at_each_call(run: fn(Int) -> (CommandResult, Bool)) -> List<CommandResult> {
+  var results = List<CommandResult>()
+  loop {
+    (result, was_disturbed) = run(results.size)
+    results.push(result)
+    if not was_disturbed { return results }
+  }
+}
+
+// Returns how a command ends with each of its calls on the disk failing in turn, and last with
+// none.
+pub fn results_with_failure(arguments: Text) -> List<CommandResult> {
+  at_each_call(calls => {
+    fail_call(calls)
+    result = run_command(arguments)
+    (result, has_call_failed())
+  })
 }
 
 // Returns none if the path leads to nothing, or into a cycle of links.

@@ -2,7 +2,7 @@
 import system { FakeStdout }
 import unix { FakeStderr }
 import server/scenarios { CommandResult, run_command, start_command }
-import ./helpers { fail_call, with_program, with_tree }
+import ./helpers { reported_in, results_with_failure, with_program, with_tree }
 import ./many_disks { ManyDisks }
 
 test "links are listed themselves, unless they're followed" with scenarios {
@@ -323,21 +323,20 @@ test "a report that can't be written exits with 3, unless it's empty" with scena
 test "whichever call on the disk fails, the list is whole or the run says what it missed"
     with scenarios {
   with_tree(["r/a/file", "r/b", "out/other"], [("r/out", "../out")], () => {
-    failing_call = each(0..30)
-    fail_call(failing_call)
-    result = run_command("-L -j 2 r")
     whole: List<Text> = ["r", "r/a", "r/a/file", "r/b", "r/out", "r/out/other"]
-    if failing_call == 0 { expect result.exit_code == 1 }
-    if failing_call == 29 { expect result.exit_code == 0 }  // So every call has had its turn.
-    if result.exit_code == 0 {
-      expect result == CommandResult { stdout: whole.join("\n") + "\n" }
-      return
-    }
+    results = results_with_failure("-L -j 2 r")
+    expect results[0].exit_code == 1 and results.last()?.exit_code == 0
+    for result in results {
+      if result.exit_code == 0 {
+        expect result == CommandResult { stdout: whole.join("\n") + "\n" }
+        continue
+      }
 
-    expect result.exit_code == 1 and result.stderr.lines().size == 1
-    (missed, _) = (result.stderr.strip_prefix("can't read: ") else panic("no complaint")).cut(':')
-    listed = result.stdout.lines()
-    expect listed.all(path => whole.has(path))
-    expect whole.all(path => listed.has(path) or path.starts_with(missed))
+      expect result.exit_code == 1 and result.stderr.lines().size == 1
+      [missed] = reported_in(result) else panic("no complaint")
+      listed = result.stdout.lines()
+      expect listed.all(path => whole.has(path))
+      expect whole.all(path => listed.has(path) or path.starts_with(missed))
+    }
   })
 }

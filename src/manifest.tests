@@ -3,7 +3,7 @@ import system
 import unix { FileInfo }
 import server/scenarios { CommandResult, run_command }
 import ./helpers {
-  edit_tree, fail_call, hard_link, link, printed, reported_in, with_program, with_tree,
+  edit_tree, hard_link, link, printed, reported_in, results_with_failure, with_program, with_tree,
 }
 import ./main
 
@@ -230,12 +230,8 @@ test "whichever call on the disk fails, the manifest is whole or shows the one g
     link("r/bad", "gone")
     arguments = each("-m -j 2 r", "-m -L -j 2 r")
     whole = run_command(arguments)
-    results = List.filled_by(30, call => {
-      fail_call(call)
-      run_command(arguments)
-    })
-
-    expect results[0] != whole and results[29] == whole  // So every call has had its turn.
+    results = results_with_failure(arguments)
+    expect results[0] != whole and results.last() == whole
     for result in results.filter(result => result != whole) {
       reported = reported_in(result)
       expect result.exit_code == 1 and reported.size == 1

@@ -1,4 +1,28 @@
-// Compares patterns with a plain matcher, which goes through a path a name at a time.
+test "a pattern matches a name anywhere, or with a slash the whole path" {
+  skip = Skip.new([`*.{o,tmp}`, "r/a/cache", "**/build/x", "./top"])
+  for path in [
+    "r/a/b.o", "r/.tmp", "r/a/cache", "./r/a/cache", "/r/b/build/x", "./top", "../r/b.o",
+  ] {
+    expect skip.matches(path)
+  }
+
+  for path in ["r/b.ok", "r/b/cache", "s/r/a/cache", "r/build", "./r/top"] {
+    expect not skip.matches(path)
+  }
+}
+
+expect Skip.new(["*.o"]).matches([0xff, '.', 'o'])
+expect Skip.new([`a\\/b`]).matches(`a\/b`)  // Here it's the backslash that's escaped.
+expect Skip.new([`a\\\/b`]).matches(`a\/b`)
+expect Skip.new(["build/"]) fails BadPattern { pattern: "build/", .. }
+expect Skip.new([`{!*,#*}`]).matches("r/!old")
+expect Skip.new([`{a/b,build/}`]) fails BadPattern { pattern: `{a/b,build/}`, .. }
+
+test "spare slashes don't take a pattern past the limit on expanding its braces" {
+  expect Skip.new(["r{"/".repeat(2000)}{`{a,b}`.repeat(10)}"]).matches("r/{"a".repeat(10)}")
+}
+
+// The rest compares patterns with a plain matcher, which goes through a path a name at a time.
 
 table Root   | text: Str {
   none_given | ""

@@ -1,6 +1,7 @@
 // What the registry and the readers tell each other.
 import system { FsError }
-import ./route { Name, Route }
+import ./path_text { Name }
+import ./route { Route }
 import ./visited { ObjectId }
 
 // A folder to read, and the route by which the walk enters it. It's opened at `location`, since the

@@ -12,9 +12,10 @@ import ./doubts { Doubt }
 import ./listing { Job, Listing }
 import ./manifest { Line }
 import ./output
+import ./path_text { names, way_to }
 import ./reader { Reader, RealPaths }
 import ./registry { Finding, Outcome, Registry }
-import ./route { Route, names }
+import ./route { Route }
 import ./skip { Skip }
 import ./trim { Start }
 import ./walk { ReaderCount }
@@ -107,7 +108,7 @@ fn walk_folders(options: Options, skip: Skip) -> Outcome {
     route = Route.start(system.raw_name_bytes(folder.text()))
     found = reader.look_up_start(route.path, options.manifest)
     if options.trim {
-      way = trim.way_to(route.path).map(path => (path, reader.look_up_start(path).object()))
+      way = way_to(route.path).map(path => (path, reader.look_up_start(path).object()))
       starts.push(Start { path: route.path, object: found.object(), way })
     }
 

@@ -2,6 +2,7 @@
 //
 // Paths that differ can share a place, as `home/note` and `home/./note` do. If two trees meet, they
 // meet first at a starting folder or on the way to one, so only those places need watching.
+import ./path_text { without_dots }
 import ./visited { ObjectId }
 
 // What a restore has to put at a path.
@@ -53,20 +54,6 @@ pub fn Places.clashes_with(self, mark: Mark) -> Bool {
 // Returns where a path goes below the restore's folder, as even an absolute one does.
 pub fn place_of(path: [u8]) -> List<u8> { without_dots(path.strip_prefix("/") else path) }
 
-fn without_dots(path: [u8]) -> List<u8> {
-  var names = List<List<u8>>()
-  for name in path.split('/') {
-    if name == "..".bytes and names.last() is some(last) and last != name {
-      _ = names.pop()
-    } else if not name.is_empty() and name != ".".bytes {
-      names.push(name)
-    }
-  }
-
-  concat([if path.starts_with("/") { "/" } else { "" }, names.join("/".bytes)])
-}
-
 expect place_of("./a/b/../c/.") == "a/c".bytes
 expect place_of("a/../../../b") == "../../b".bytes
 expect place_of("/a/..") == place_of(".")
-expect without_dots("/a/./b") == "/a/b".bytes

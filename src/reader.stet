@@ -5,7 +5,8 @@ import system
 import unix { FileInfo, Metadata }
 import ./doubts { Doubt, Verdict }
 import ./listing { Entry, FileKind, Job, Listing, Problem, Target }
-import ./route { Route, join }
+import ./path_text { above, base_of, folder_of, join, last_name }
+import ./route { Route }
 import ./skip { Skip }
 import ./visited { ObjectId }
 
@@ -133,7 +134,7 @@ data LinkInFolder { link: ObjectId, folder: ObjectId }
 // Goes along a path from a folder, one link at a time. It's a cycle if it comes to one of the links
 // that it's still in the middle of following.
 fn trace_links(from: [u8], path: [u8], following: [LinkInFolder], edit links_left: Int) -> Trace {
-  var at: List<u8> = if path.starts_with("/") { ['/'] } else { from }
+  var at = base_of(path, from)
   for name in path.split('/') {
     if name.is_empty() { continue }
     next = join(at, name)
@@ -207,7 +208,7 @@ fn RealPaths.id_at(edit self, path: [u8], follow: Bool) -> ObjectId? {
   }
 
   id_at(path, follow) catch io.Error { reason: :invalid, .. } {
-    (folder, name) = folder_and_name(path)
+    (folder, name) = (folder_of(path), last_name(path))
 
     // A path that's only long needn't be followed a name at a time. If this fails, that's tried.
     found = file_details.metadata_in(open_folder(folder), system.decode_file_name(name)) catch _ {
@@ -224,8 +225,7 @@ fn RealPaths.id_at(edit self, path: [u8], follow: Bool) -> ObjectId? {
       join(real_folder, name)
     }
 
-    (parent, last) = folder_and_name(real)
-    id_of(try metadata_below(parent, last))
+    id_of(try metadata_below(folder_of(real), last_name(real)))
   }
 }
 
@@ -236,7 +236,7 @@ fn RealPaths.of_folder(edit self, path: [u8]) -> List<u8>? {
   var done = path.size
   while done > 0 and not @of_folders.has(path[..done]) { done = path[..done].find_last('/') else 0 }
 
-  var real = copy @of_folders.get(path[..done]) else top_of(path)
+  var real = copy @of_folders.get(path[..done]) else base_of(path, ".")
   while done < path.size {
     end = done + 1 + path[done + 1..].find_or_end('/')
     var links_left = max_links_followed
@@ -248,20 +248,15 @@ fn RealPaths.of_folder(edit self, path: [u8]) -> List<u8>? {
   real
 }
 
-fn top_of(path: [u8]) -> List<u8> {
-  if path.starts_with("/") { ['/'] } else { ['.'] }
-}
-
 // Follows a path from a real one. Returns none if it leads to nothing.
 fn real_path_from(from: [u8], path: [u8], edit links_left: Int) -> List<u8>? {
   claim every file_details.metadata(_, _) failed e { fails io.Error(cause) and cause == e }
 
-  var at: List<u8> = if path.starts_with("/") { ['/'] } else { from }
+  var at = base_of(path, from)
   for name in path.split('/') {
     if name.is_empty() or name == ".".bytes { continue }
     if name == "..".bytes {
-      (above, last) = folder_and_name(at)
-      at = if last == ".".bytes or last == "..".bytes { join(at, name) } else { above }
+      at = above(at)
     } else if (try metadata_below(at, name)).kind is :link {
       if links_left == 0 { fail io.error(path_of(at), :invalid) }
       links_left -= 1
@@ -272,11 +267,6 @@ fn real_path_from(from: [u8], path: [u8], edit links_left: Int) -> List<u8>? {
   }
 
   at
-}
-
-fn folder_and_name(path: [u8]) -> ([u8], [u8]) {
-  slash = path.find_last('/') else return (".".bytes, path)
-  (path[..max(slash, 1)], path[slash + 1..])
 }
 
 // These two only open the folder if they must, since one that can be searched may not be readable.

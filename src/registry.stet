@@ -7,10 +7,11 @@ import ./doubts { Doubt }
 import ./listing { Entry, Job, Listing, Problem, Target }
 import ./loops { Edge }
 import ./manifest { Manifest }
-import ./route { Route, join }
+import ./path_text { join, last_name }
+import ./route { Route }
 import ./sightings { Sightings }
 import ./skip { Skip }
-import ./trim { Met, Start, Trim, last_name }
+import ./trim { Met, Start, Trim }
 import ./visited { ObjectId, Visited, is_within }
 
 pub data Finding { path: List<u8>, problem: Problem }

@@ -1,4 +1,5 @@
 // The paths by which the walk arrives somewhere, and which of two is the better one.
+import ./path_text { join, names, names_join }
 
 // A path that begins at one of the starting folders. It's kept as the system's bytes, since names
 // needn't be UTF-8, and ties are broken on those bytes.
@@ -14,11 +15,6 @@ pub type Route {
   // The path begins with the starting folder's names, and `depth` counts those after them.
   claim names(@origin).is_prefix_of(names(@path))
   claim @depth == names(@path).size - names(@origin).size
-
-// One name in a folder.
-pub type Name = List<u8> where not it.is_empty() and not it.has('/')
-
-pub spec fn names(path: [u8]) -> [[u8]] { path.parts('/').filter(part => not part.is_empty()) }
 
 // Returns the route to a starting folder, without any doubled or trailing slashes.
 pub fn Route.start(given: [u8]) -> Route {
@@ -56,26 +52,10 @@ pub fn Route.child(self, name: [u8]) -> Route {
   Route { path: join(@path, name), components: @components + 1, depth: @depth + 1, origin: @origin }
 }
 
-pub fn join(folder: [u8], name: [u8]) -> List<u8> {
-  claim folder.is_prefix_of(result)
-  claim names(result) == names(folder) + names(name)
-
-  proof if folder.ends_with("/") { names_join(folder[..folder.size - 1], []) }
-
-  if folder.ends_with("/") { concat([folder, name]) } else { concat([folder, "/", name]) }
-}
-
 // Returns true if this route is better than the other as an object's listed path.
 pub fn Route.beats(self, other: Route) -> Bool {
   claim if @components != other.components { result == (@components < other.components) }
   claim if @components == other.components { result == (@path < other.path) }
 
   @components < other.components or (@components == other.components and @path < other.path)
-}
-
-pub proof fn names_join(left: [u8], right: [u8]) {
-  claim names(left + ['/'] + right) == names(left) + names(right)
-
-  // A slash ends one part and begins the next, so neither side's names are changed by the other.
-  parts_join(left, '/', right)
 }

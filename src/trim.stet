@@ -3,8 +3,10 @@
 // Trimming `a/home` and `b/home` would give two folders one path. Starts that clash like that keep
 // their whole paths. It's decided in the same way with a manifest and without, so the two agree.
 import ./listing { Target }
+import ./path_text {
+  first_name, has_climb, has_own_name, last_name, last_name_at, names, names_join,
+}
 import ./places { Mark, Places, Thing, place_of }
-import ./route { names, names_join }
 import ./visited { ObjectId }
 
 // A starting folder, with no doubled or trailing slash, and what it led to, if anything.
@@ -12,16 +14,6 @@ pub data Start {
   path: List<u8>,
   object: ObjectId?,
   way: List<(List<u8>, ObjectId?)> = [],  // the same for each folder that its path passes through
-}
-
-// Returns the folders that a path passes through.
-pub fn way_to(path: [u8]) -> List<List<u8>> {
-  var way = List<List<u8>>()
-  for at in 1..path.size {
-    if path[at] == '/' { way.push(path[..at]) }
-  }
-
-  way
 }
 
 // A name that the walk met. For a folder, `folder_paths` has the paths that it's listed and read
@@ -249,21 +241,4 @@ spec fn counts_for(path: [u8], start: [u8]) -> Bool {
     and start.is_prefix_of(path)
     and (start.size == path.size or path[start.size] == '/' or start == ['/'])
     and not path[start.size..].parts('/').has("..".bytes)
-}
-
-fn has_climb(path: [u8]) -> Bool { path.split('/').has("..".bytes) }
-
-fn last_name_at(path: [u8]) -> Size {
-  if path.find_last('/') is some(slash) { slash + 1 } else { 0 }
-}
-
-pub fn last_name(path: [u8]) -> [u8] { path[last_name_at(path)..] }
-
-// This is empty for an absolute path.
-fn first_name(path: [u8]) -> [u8] { path.cut('/').0 }
-
-// Returns false for `/`, and for a path that ends in `.` or `..`.
-fn has_own_name(start: [u8]) -> Bool {
-  name = last_name(start)
-  not name.is_empty() and name != ".".bytes and name != "..".bytes
 }

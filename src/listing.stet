@@ -1,5 +1,6 @@
 // What the registry and the readers tell each other.
 import system { FsError }
+import ./findings { Problem }
 import ./path_text { Name }
 import ./route { Route }
 import ./visited { ObjectId }
@@ -25,21 +26,7 @@ pub type FileKind =
   | link(text: List<u8>)
   | unreadable_link(FsError)  // still has a path in the list, unlike a `Problem`
 
-pub type Problem =
-  | folder_loop(listed_as: List<u8>)  // leads to a listed folder, and from there back to itself
-  | broken_link(target: List<u8>)
-  | link_cycle(target: List<u8>)  // links that only lead to each other
-  | unreadable(FsError)
-  | replaced                        // another object took a folder's place before it was read
-  | taken_for(listed_as: List<u8>)  // was seen with the inode of what's now another object
-
 pub data Entry { name: Name, target: Target }
 
 // What came of a job. The entries may be in any order.
 pub data Listing { job: Job, entries: List<Entry> = [], problem: Problem? = none }
-
-// Returns true if something may be missing from the list because of this problem.
-pub table leaves_gap(problem: Problem) -> Bool {
-  :folder_loop(_) or :broken_link(_) or :link_cycle(_) => false
-  :unreadable(_) or :replaced or :taken_for(_)         => true
-}

@@ -9,12 +9,14 @@ import system
 import unix { Stderr }
 import server/mailbox
 import ./doubts { Doubt }
+import ./findings { Finding, leaves_gap }
 import ./listing { Job, Listing }
 import ./manifest { Line }
+import ./outcome { Outcome }
 import ./output
 import ./path_text { names, way_to }
 import ./reader { Reader, RealPaths }
-import ./registry { Finding, Outcome, Registry }
+import ./registry { Registry }
 import ./route { Route }
 import ./skip { Skip }
 import ./trim { Start }
@@ -279,9 +281,5 @@ fn main() -> u8 {
 
   if not print_report(outcome.findings) { return exit_output_lost }
 
-  if outcome.findings.any(finding => listing.leaves_gap(finding.problem)) {
-    exit_incomplete
-  } else {
-    0
-  }
+  if outcome.findings.any(finding => leaves_gap(finding.problem)) { exit_incomplete } else { 0 }
 }

@@ -1,6 +1,6 @@
 // Decides what the manifest says of each path.
-import ./listing { Problem, Target }
-import ./registry { Finding }
+import ./findings { Finding, Problem }
+import ./listing { Target }
 import ./sightings { Reading, Sightings }
 import ./trim { Trim }
 import ./visited { ObjectId, Visited }

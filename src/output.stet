@@ -1,6 +1,6 @@
 // How paths, the manifest's lines and findings are written.
+import ./findings { Finding }
 import ./manifest { Line, Row }
-import ./registry { Finding }
 
 // Returns a path for a line of its own. If a name could break the line or steer a terminal, the
 // path is quoted as in C. So is one that begins with a quote, so that the two can't be confused.

@@ -4,7 +4,7 @@ import io
 import system
 import unix { FileInfo, Metadata }
 import ./doubts { Doubt, Verdict }
-import ./listing { Entry, FileKind, Job, Listing, Problem, Target }
+import ./listing { Entry, FileKind, Job, Listing, Target }
 import ./path_text { above, base_of, folder_of, join, last_name }
 import ./route { Route }
 import ./skip { Skip }

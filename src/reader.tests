@@ -1,7 +1,7 @@
 import system { FakeDisk }
 import unix { FileControl }
+import ./findings { Problem }
 import ./helpers { apply }
-import ./listing { Problem }
 import ./many_disks { ManyDisks }
 import ./route { Route }
 

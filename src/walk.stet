@@ -3,7 +3,8 @@ import cores
 import tasks
 import server/mailbox
 import ./listing { Job, Listing }
-import ./registry { Outcome, Registry }
+import ./outcome { Outcome }
+import ./registry { Registry }
 import ./visited { ObjectId }
 
 // `cores.each` starts at most 256 threads, and the registry has one.

@@ -1,4 +1,5 @@
 // What a finished walk has to print.
+import ./clashes
 import ./doubts { Doubt }
 import ./findings { Finding, in_order }
 import ./listing { Target }
@@ -109,4 +110,6 @@ pub fn Outcome.settle(edit self, reported: [Finding], gone: [List<u8>]) {
 }
 
 // Decides how the list and the manifest are to be trimmed. Their own paths stay whole.
-pub fn Outcome.plan_trim(edit self, starts: [Start]) { @trim = Trim.new(starts, @paths, @met) }
+pub fn Outcome.plan_trim(edit self, starts: [Start]) {
+  @trim = clashes.plan_trim(starts, @paths, @met)
+}

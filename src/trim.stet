@@ -1,11 +1,7 @@
 // Takes the way to a starting folder off the front of its paths.
-//
-// Trimming `a/home` and `b/home` would give two folders one path. Starts that clash like that keep
-// their whole paths. It's decided in the same way with a manifest and without, so the two agree.
+// clashes.stet decides which starts keep their whole paths.
 import ./listing { Target }
-import ./path_text {
-  first_name, has_climb, has_own_name, last_name, last_name_at, names, names_join,
-}
+import ./path_text { has_climb, has_own_name, last_name_at, names, names_join }
 import ./places { Mark, Places, Thing, place_of }
 import ./visited { ObjectId }
 
@@ -22,75 +18,15 @@ pub data Met { path: List<u8>, target: Target, folder_paths: List<List<u8>> }
 
 pub type Trim { starts: Set<List<u8>>, kept_whole: Set<List<u8>> = Set() }
 
-// `list` is the walk's list, and `met` has each name that's also a name in some start's path.
-pub fn Trim.new(starts: [Start], list: [List<u8>], met: [Met] = []) -> Trim {
-  proved require every i in 1..list.size { list[i - 1] < list[i] }
-  claim result.keeps_apart(list)
+// Returns the trim that keeps no start whole. The starts have no doubled or trailing slash.
+pub fn Trim.new(starts: [List<u8>]) -> Trim { Trim { starts: Set.of(starts) } }
 
-  var trim = Trim { starts: Set.of(starts.map(start => start.path)) }
-  var by_name = Map<List<u8>, List<Start>>()  // the starts that count, by their last names
-  var taken = List<List<u8>>()                // names that no path may be trimmed to
-  for start in starts {
-    if trim.start_of(start.path) == start.path and has_own_name(start.path) {
-      by_name.get_or_insert(last_name(start.path), []).push(start)
-    }
-
-    // With `o/zone`, the start `o/zone/etc/.` would run into the start `zone/etc/.`.
-    short = trim.apply(start.path)
-    if short != start.path and trim.start_of(short) is some(other) and not has_own_name(other) {
-      taken.push(first_name(short))
-    }
-  }
-
-  for _, namesakes in by_name {
-    for start in giving_way(namesakes, list) { trim.keep_whole(start, edit taken) }
-  }
-
-  _ = trim.give_up(edit taken, edit by_name)
-  groups = trim.group_by_start(starts, met)
-  places = trim.places(groups)
-  var unchecked = groups.keys()
-  loop {
-    // Once a start stays whole, its paths have other places, and may clash there.
-    while not unchecked.is_empty() {
-      for start in unchecked {
-        for mark in trim.marks(start, groups.get(start) else continue) {
-          if places.clashes_with(mark) { taken.push(first_name(place_of(mark.printed))) }
-        }
-      }
-
-      unchecked = trim.give_up(edit taken, edit by_name)
-    }
-
-    // Two spellings of one folder can still list two objects by one name: a link and its target.
-    repeats = trim.repeats(list)
-    if repeats.is_empty() { return trim }
-    for path in repeats { taken.push(first_name(path)) }
-    unchecked = trim.give_up(edit taken, edit by_name)
-  }
-}
-
-// Keeps whole each start that would be trimmed to a name that's taken, and returns those starts.
-fn Trim.give_up(
-  edit self,
-  edit taken: List<List<u8>>,
-  edit by_name: Map<List<u8>, List<Start>>,
-) -> List<List<u8>> {
-  var given_up = List<List<u8>>()
-  while taken.pop() is some(name) {
-    for start in by_name.swap_remove(name) else [] {
-      @keep_whole(start, edit taken)
-      given_up.push(start.path)
-    }
-  }
-
-  given_up
-}
+pub fn Trim.keep_whole(edit self, start: [u8]) { @kept_whole.add(start) }
 
 // What goes with one start that counts: the names met, and the ways to it and to starts below it.
-data Group { met: List<Met> = [], ways: List<(List<u8>, ObjectId?)> = [] }
+pub data Group { met: List<Met> = [], ways: List<(List<u8>, ObjectId?)> = [] }
 
-fn Trim.group_by_start(self, starts: [Start], met: [Met]) -> Map<List<u8>, Group> {
+pub fn Trim.group_by_start(self, starts: [Start], met: [Met]) -> Map<List<u8>, Group> {
   var groups = Map<List<u8>, Group>()
   for name in met {
     // Only an empty path has no start.
@@ -110,7 +46,7 @@ fn Trim.group_by_start(self, starts: [Start], met: [Met]) -> Map<List<u8>, Group
   groups
 }
 
-fn Trim.places(self, groups: Map<List<u8>, Group>) -> Places {
+pub fn Trim.places(self, groups: Map<List<u8>, Group>) -> Places {
   var places = Places.new()
   for start, group in groups {
     if not has_own_name(start) or @kept_whole.has(start) { continue }
@@ -121,7 +57,7 @@ fn Trim.places(self, groups: Map<List<u8>, Group>) -> Places {
 }
 
 // Returns what a restore would put where for this start, as things stand.
-fn Trim.marks(self, start: [u8], group: Group) -> List<Mark> {
+pub fn Trim.marks(self, start: [u8], group: Group) -> List<Mark> {
   cut = start.size - @apply(start).size
   ways = group.ways.filter(way => way.0.size > cut)
   ways.map(((whole, object)) => Mark { thing: :way(object), whole, printed: whole[cut..] })
@@ -139,21 +75,6 @@ fn Trim.thing_for(self, name: Met) -> Thing? {
   if is_plain { :plain_folder(id) } else { :object(id) }
 }
 
-// Returns the paths that the trimmed list would have twice.
-fn Trim.repeats(self, list: [List<u8>]) -> List<List<u8>> {
-  claim if result.is_empty() { @keeps_apart(list) }
-
-  var seen = Set<List<u8>>(), repeats = List<List<u8>>()
-  for at, path in list {
-    invariant every done in list[..at] { seen.has(@apply(done)) }
-
-    short = @apply(path)
-    if not seen.add(short) { repeats.push(short) }
-  }
-
-  repeats
-}
-
 // Returns true if no two paths of the list are trimmed to one.
 pub spec fn Trim.keeps_apart(self, list: [List<u8>]) -> Bool {
   every one in list {
@@ -161,29 +82,6 @@ pub spec fn Trim.keeps_apart(self, list: [List<u8>]) -> Bool {
       if @apply(one) == @apply(other) { one == other }
     }
   }
-}
-
-// A path that stays whole may begin with the last name of yet another start.
-fn Trim.keep_whole(edit self, start: Start, edit taken: List<List<u8>>) {
-  @kept_whole.add(start.path)
-  taken.push(first_name(start.path))
-}
-
-// Of some starts with the same last name, returns those that can't be trimmed to it. The name goes
-// to one object or to none, and a start that's in the list comes before one that isn't.
-fn giving_way(namesakes: [Start], list: [List<u8>]) -> List<Start> {
-  listed = namesakes.filter(start => {
-    list.get(list.partition_point(path => path < start.path)) == start.path
-  })
-
-  contenders = if listed.is_empty() { namesakes } else { listed[..] }
-  first = contenders[0]
-  if not contenders.all(start => start.is_same_as(first)) { return namesakes }
-  namesakes.filter(start => not start.is_same_as(first))
-}
-
-fn Start.is_same_as(self, other: Start) -> Bool {
-  @path == other.path or (@object is not none and @object == other.object)
 }
 
 // Returns the trimmed paths, sorted bytewise.
@@ -219,7 +117,7 @@ pub fn Trim.apply(self, path: [u8]) -> [u8] {
 
 // Returns the shortest starting folder that the path begins with, name for name, and that has no
 // `..` after it.
-fn Trim.start_of(self, path: [u8]) -> [u8]? {
+pub fn Trim.start_of(self, path: [u8]) -> [u8]? {
   claim if result is some(start) { @starts.has(start) and counts_for(path, start) }
   claim every other in @starts {
     if counts_for(path, other) { result is some(start) and start.size <= other.size }

@@ -3,27 +3,26 @@
 // No path may be printed twice, and a restore may lose nothing. Each of the five rules here finds
 // one way in which trimming would break that. None asks whether there's a manifest, so the list and
 // the manifest agree.
-import ./path_text { first_name, has_own_name, last_name }
-import ./places { Places, place_of }
-import ./trim { Group, Met, Start, Trim }
+import ./path_text { first_name, has_own_name, last_name, without_dots }
+import ./survey { Start, Survey, Thing }
+import ./trim { Trim }
 
-// `list` is the walk's list, and `met` has each name that's also a name in some start's path.
-pub fn plan_trim(starts: [Start], list: [List<u8>], met: [Met] = []) -> Trim {
+// Returns how to trim the walk's list.
+pub fn plan_trim(survey: Survey, list: [List<u8>]) -> Trim {
   proved require every i in 1..list.size { list[i - 1] < list[i] }
   claim result.keeps_apart(list)
 
-  full_trim = Trim.new(starts.map(start => start.path))
-  var plan = Plan.new(full_trim, starts)
+  var plan = Plan.new(survey)
   _ = plan.keep_whole(namesakes_that_give_way(plan.by_name, list))
-  _ = plan.refuse(names_that_run_into_dots(full_trim, starts))
+  _ = plan.refuse(names_that_run_into_dots(survey))
 
   // Once a start stays whole, its paths are somewhere else, so it's checked again there.
-  groups = full_trim.group_by_start(starts, met)
-  places = plan.trim.places(groups)
-  var unchecked = groups.keys()
+  places = Places.new(survey, plan.trim)
+  var unchecked = survey.marks.keys()
   loop {
     while not unchecked.is_empty() {
-      unchecked = plan.refuse(names_of_shared_places(places, plan.trim, groups, unchecked))
+      unchecked =
+        plan.refuse(names_of_shared_places(places, landings(survey, plan.trim, unchecked)))
     }
 
     repeated = names_of_repeated_paths(plan.trim, list)
@@ -35,9 +34,10 @@ pub fn plan_trim(starts: [Start], list: [List<u8>], met: [Met] = []) -> Trim {
 // The trim so far, and for each name that hasn't been refused, the starts that count and end in it.
 type Plan { trim: Trim, by_name: Map<List<u8>, List<Start>> }
 
-fn Plan.new(trim: Trim, starts: [Start]) -> Plan {
+fn Plan.new(survey: Survey) -> Plan {
+  trim = survey.full_trim
   var by_name = Map<List<u8>, List<Start>>()
-  for start in starts {
+  for start in survey.starts {
     if trim.start_of(start.path) == start.path and has_own_name(start.path) {
       by_name.get_or_insert(last_name(start.path), []).push(start)
     }
@@ -83,10 +83,10 @@ fn are_one(start: Start, other: Start) -> Bool {
 // Rule 2, running into dots. A start that ends in dots is never trimmed, so it can't give way, and
 // has no name for rule 1 to compare. Yet with `o/zone`, the start `o/zone/etc/.` would become
 // another start's `zone/etc/.`.
-fn names_that_run_into_dots(full_trim: Trim, starts: [Start]) -> List<List<u8>> {
-  starts.filter_map(start => {
-    short = full_trim.apply(start.path)
-    if short == start.path or has_own_name(try full_trim.start_of(short)) { return none }
+fn names_that_run_into_dots(survey: Survey) -> List<List<u8>> {
+  survey.starts.filter_map(start => {
+    short = survey.full_trim.apply(start.path)
+    if short == start.path or has_own_name(try survey.full_trim.start_of(short)) { return none }
     copy first_name(short)
   })
 }
@@ -94,20 +94,23 @@ fn names_that_run_into_dots(full_trim: Trim, starts: [Start]) -> List<List<u8>> 
 // Rule 3, a shared place. Paths that differ can have one place in a restore, as `home/note` and
 // `home/./note` do, and then only one of two objects would come back. So `old/home` can't become
 // `home` beside `home/.`.
-fn names_of_shared_places(
-  places: Places,
-  trim: Trim,
-  groups: Map<List<u8>, Group>,
-  starts: [List<u8>],
-) -> List<List<u8>> {
-  var names = List<List<u8>>()
-  for start in starts {
-    for mark in trim.marks(start, groups.get(start) else continue) {
-      if places.clashes_with(mark) { names.push(first_name(place_of(mark.printed))) }
-    }
-  }
+fn names_of_shared_places(places: Places, arriving: [Landing]) -> List<List<u8>> {
+  arriving.filter_map(landing => {
+    // Things that have one place without trimming too, as a link and its target can, don't clash.
+    clashes = (try places.brought.get(landing.place)).any((other, origins) => {
+      not can_share(other, landing.occupant) and origins.any(origin => origin != landing.origin)
+    })
 
-  names
+    if clashes { copy first_name(landing.place) } else { none }
+  })
+}
+
+// A folder that's only on the way to a start can be merged into another, since any two names that
+// then meet are compared in their turn.
+fn can_share(one: Occupant, other: Occupant) -> Bool {
+  (one.thing.id() is some(id) and other.thing.id() == id)
+    or (one.thing is :way(_) and other.is_plain_folder)
+    or (other.thing is :way(_) and one.is_plain_folder)
 }
 
 // Rule 4, a repeated path. Two spellings of one folder pass rule 1, but can still list two objects
@@ -140,3 +143,50 @@ fn Plan.keep_whole(edit self, take starts: List<Start>) -> List<List<u8>> {
 
   paths
 }
+
+// The rest works out what a restore would put where, for rule 3.
+
+// A plain folder is one that's made at this place. Any other is a link, or has its files put
+// elsewhere.
+data Occupant { thing: Thing, is_plain_folder: Bool }
+
+// Where a mark goes as the plan stands, and the place that it would have without trimming.
+data Landing { occupant: Occupant, place: List<u8>, origin: List<u8> }
+
+fn landings(survey: Survey, trim: Trim, starts: [List<u8>]) -> List<Landing> {
+  var found = List<Landing>()
+  for start in starts {
+    cut = start.size - trim.apply(start).size
+    for mark in survey.marks.get(start) else continue {
+      if mark.path.size <= cut { continue }  // This part of the way is trimmed off.
+      place = place_of(mark.path[cut..])
+      is_plain_folder = match mark.thing {
+        :way(_) => true
+        :folder(id) => survey.folder_paths[id].all(path => place_of(trim.apply(path)) == place)
+        :file(_) | :dead_link => false
+      }
+
+      occupant = Occupant { thing: mark.thing, is_plain_folder }
+      found.push(Landing { occupant, place, origin: without_dots(mark.path) })
+    }
+  }
+
+  found
+}
+
+// For each place, what the starts that are still to be trimmed bring there, and from which origins.
+type Places { brought: Map<List<u8>, Map<Occupant, Set<List<u8>>>> = Map() }
+
+fn Places.new(survey: Survey, trim: Trim) -> Places {
+  var places = Places {}
+  trimmed = survey.marks.keys().filter(start => trim.trims(start))
+  for landing in landings(survey, trim, trimmed) {
+    edit occupants = places.brought.get_or_insert(landing.place, Map())
+    occupants.get_or_insert(landing.occupant, Set()).add(landing.origin)
+  }
+
+  places
+}
+
+// Returns where a path goes below the restore's folder, as even an absolute one does.
+fn place_of(path: [u8]) -> List<u8> { without_dots(path.strip_prefix("/") else path) }

@@ -1,17 +1,26 @@
 import server/scenarios { run_command }
 import ./helpers { hard_link, link, printed, with_tree }
+import ./listing { Target }
+import ./route { Route }
 import ./visited { ObjectId }
+
+expect place_of("./a/b/../c/.") == "a/c".bytes
+expect place_of("a/../../../b") == "../../b".bytes
+expect place_of("/a/..") == place_of(".")
 
 // Returns how each start is printed. Each is given with its inode, or with 0 if it's missing.
 fn printed_starts(starts: [(Str, Int)], list: Str) -> Text {
-  trim = plan_trim(
-    starts.map(((path, inode)) => Start {
-      path: path.bytes,
-      object: if inode == 0 { none } else { ObjectId { device: 1, inode } },
-    }),
-    list.words().map(path => copy path.bytes),
-  )
+  found = starts.map(((path, inode)) => {
+    target: Target = if inode == 0 {
+      :problem(:unreadable(:missing))
+    } else {
+      :folder(ObjectId { device: 1, inode }, none)
+    }
 
+    (Route.start(path), target)
+  })
+
+  trim = plan_trim(Survey.new(found, _ => none), list.words().map(path => copy path.bytes))
   starts.map(start => trim.apply(start.0).utf8_lossy()).join(" ")
 }
 

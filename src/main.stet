@@ -14,12 +14,12 @@ import ./listing { Job, Listing }
 import ./manifest { Line }
 import ./outcome { Outcome }
 import ./output
-import ./path_text { names, way_to }
+import ./path_text { names }
 import ./reader { Reader, RealPaths }
 import ./registry { Registry }
 import ./route { Route }
 import ./skip { Skip }
-import ./trim { Start }
+import ./survey { Survey }
 import ./walk { ReaderCount }
 
 // Lists each file and folder once, by its shortest path, and reports loops and broken links.
@@ -99,19 +99,22 @@ fn walk_folders(options: Options, skip: Skip) -> Outcome {
     }
   }
 
-  watched = if options.trim { names_in(options.folders) } else { Set() }
-  var registry = Registry.new(options.max_depth, skip, options.manifest, watched)
-  var starts = List<Start>()  // only for trimming
-  for folder in options.folders {
-    invariant every Registry.start_at(_, started, target) returned _ {
-      registry.has_noted(started, target)
-    }
-
+  starts = options.folders.map(folder => {
     route = Route.start(system.raw_name_bytes(folder.text()))
     found = reader.look_up_start(route.path, options.manifest)
-    if options.trim {
-      way = way_to(route.path).map(path => (path, reader.look_up_start(path).object()))
-      starts.push(Start { path: route.path, object: found.object(), way })
+    (route, found)
+  })
+
+  survey = if options.trim {
+    some(Survey.new(starts, path => reader.look_up_start(path).object()))
+  } else {
+    none
+  }
+
+  var registry = Registry.new(options.max_depth, skip, options.manifest, survey)
+  for (route, found) in starts {
+    invariant every Registry.start_at(_, started, target) returned _ {
+      registry.has_noted(started, target)
     }
 
     registry.start_at(route, found)
@@ -127,16 +130,8 @@ fn walk_folders(options: Options, skip: Skip) -> Outcome {
   (reported, gone) = look_again(outcome.doubts, disk)
   outcome.settle(reported, gone)
   prove every Registry.start_at(_, route, target) returned _ { outcome.has_noted(route, target) }
-  if options.trim { outcome.plan_trim(starts) }
+  if options.trim { outcome.plan_trim() }
   outcome
-}
-
-fn names_in(folders: [cli.File]) -> Set<List<u8>> {
-  Set.of(
-    folders.flat_map(
-      folder => system.raw_name_bytes(folder.text()).split('/').map(name => copy name)
-    )
-  )
 }
 
 // Returns what's to be reported of the doubts, and the paths of those that are gone.

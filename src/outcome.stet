@@ -6,7 +6,8 @@ import ./listing { Target }
 import ./manifest { Manifest }
 import ./route { Route }
 import ./sightings { Sightings }
-import ./trim { Met, Start, Trim }
+import ./survey { Survey }
+import ./trim { Trim }
 import ./visited { Visited }
 
 // The paths and the findings are sorted by path.
@@ -15,7 +16,7 @@ pub type Outcome {
   pub readonly findings: List<Finding>,
   pub readonly doubts: List<Doubt>,          // for the caller to look at again
   pub readonly manifest: Manifest?,          // if the registry was asked for one
-  met: List<Met>,                            // for `plan_trim`
+  survey: Survey?,                           // for `plan_trim`
   pub readonly trim: Trim? = none,           // how to print the paths, if not whole
   pub readonly visited: ProofOnly<Visited>,  // as it was at the end
 }
@@ -57,18 +58,19 @@ pub fn Outcome.new(
   findings: [Finding],
   more_doubts: [Doubt],
   sightings: Sightings?,
-  take met: List<Met>,
+  take survey: Survey?,
 ) -> Outcome {
   claim every finding in findings { result.findings.has(finding) }
   claim identical(result.visited, visited)
   claim (result.manifest is none) == (sightings is none) and result.trim is none
 
+  if edit survey is some(noted) { noted.note_listed_paths(visited) }
   Outcome {
     paths: visited.paths(),
     findings: in_order(findings),
     doubts: visited.doubts() + more_doubts,
     manifest: sightings.map(seen => Manifest.new(seen, visited)),
-    met,
+    survey,
     visited: proof_only(visited),
   }
 }
@@ -110,6 +112,6 @@ pub fn Outcome.settle(edit self, reported: [Finding], gone: [List<u8>]) {
 }
 
 // Decides how the list and the manifest are to be trimmed. Their own paths stay whole.
-pub fn Outcome.plan_trim(edit self, starts: [Start]) {
-  @trim = clashes.plan_trim(starts, @paths, @met)
+pub fn Outcome.plan_trim(edit self) {
+  @trim = clashes.plan_trim(@survey else panic("a walk that's to be trimmed has a survey"), @paths)
 }

@@ -8,11 +8,11 @@ import ./findings { Finding }
 import ./listing { Entry, Job, Listing, Target }
 import ./loops { Edge }
 import ./outcome { Outcome }
-import ./path_text { join, last_name }
+import ./path_text { join }
 import ./route { Route }
 import ./sightings { Sightings }
 import ./skip { Skip }
-import ./trim { Met }
+import ./survey { Survey }
 import ./visited { ObjectId, Visited, is_within }
 
 // A folder's entries, and the least depth from which the walk has gone through them.
@@ -26,12 +26,10 @@ pub type Registry {
   jobs_out: Size = 0,
   pub readonly findings: List<Finding> = [],
   edges: List<Edge> = [],
-  kept: Map<ObjectId, Kept> = Map(),  // only under a depth limit, for `revisit`
+  kept: Map<ObjectId, Kept> = Map(),      // only under a depth limit, for `revisit`
   detours: Map<ObjectId, Route> = Map(),  // a folder's last way in, if that isn't its listed path
-  read_by: Map<ObjectId, List<u8>> = Map(),  // likewise, the path that its entries were read under
   detour_doubts: List<Doubt> = [],
-  watched: Set<List<u8>>,  // only for trimming: the names in the starts' paths
-  met: List<(List<u8>, Target)> = [],  // the paths that end in one of those
+  survey: Survey?,  // only for trimming
   pub readonly sightings: Sightings?,  // only for a manifest
   pub readonly given: ProofOnly<List<ObjectId>> = proof_only([]),  // the folders of all jobs so far
   pub readonly folders_found: ProofOnly<List<(ObjectId, Size)>> = proof_only([]),  // with depths
@@ -83,13 +81,13 @@ pub fn Registry.new(
   max_depth: Size?,
   take skip: Skip = Skip.new_empty(),
   makes_manifest: Bool = false,
-  take watched: Set<List<u8>> = Set(),
+  take survey: Survey? = none,
 ) -> Registry {
   claim result.visited.max_depth == max_depth and result.given.is_empty()
   claim (result.sightings is not none) == makes_manifest
 
   sightings = if makes_manifest { some(Sightings.new()) } else { none }
-  Registry { visited: Visited.new(max_depth), skip, watched, sightings }
+  Registry { visited: Visited.new(max_depth), skip, survey, sightings }
 }
 
 // Call this for every starting folder before asking for a job.
@@ -103,10 +101,7 @@ pub fn Registry.start_at(edit self, route: Route, target: Target) {
 fn Registry.arrive(edit self, take route: Route, location: [u8], target: Target) {
   claim @has_noted(old route, target)
 
-  if not @watched.is_empty() and @watched.has(last_name(route.path)) {
-    @met.push((route.path, target))
-  }
-
+  if edit @survey is some(noted) { noted.note_arrival(route.path, target) }
   if edit @sightings is some(seen) and target.object() is some(id) {
     seen.note_offer(id, route, target, @visited)
   }
@@ -214,6 +209,7 @@ pub fn Registry.record(edit self, listing: Listing) {
 
   @jobs_out -= 1
   if edit @sightings is some(seen) { seen.note_listing(listing) }
+  if edit @survey is some(noted) { noted.note_listing(listing, @visited) }
   route = listing.job.route
   if listing.problem is some(problem) { @findings.push(Finding { path: route.path, problem }) }
   for entry in listing.entries {
@@ -228,9 +224,6 @@ pub fn Registry.record(edit self, listing: Listing) {
   if @visited.max_depth is not none {
     @kept[listing.job.id] = Kept { entries: listing.entries, depth: route.depth }
     @note_way_in(listing.job)
-    if @detours.has(listing.job.id) and not listing.entries.is_empty() {
-      @read_by[listing.job.id] = route.path
-    }
   }
 }
 
@@ -254,11 +247,6 @@ fn Registry.loop_findings(self) -> List<Finding> {
   })
 }
 
-fn Registry.folder_paths(self, target: Target) -> List<List<u8>> {
-  :folder(id, _) = target else return []
-  [@visited.best[id].path, @read_by.get(id) else @visited.best[id].path]
-}
-
 pub fn Registry.outcome(self) -> Outcome {
   require @is_finished()
 
@@ -266,6 +254,5 @@ pub fn Registry.outcome(self) -> Outcome {
   claim identical(result.visited, @visited)
   claim (result.manifest is none) == (@sightings is none) and result.trim is none
 
-  met = @met.map(((path, target)) => Met { path, target, folder_paths: @folder_paths(target) })
-  Outcome.new(@visited, @findings + @loop_findings(), @detour_doubts, @sightings, met)
+  Outcome.new(@visited, @findings + @loop_findings(), @detour_doubts, @sightings, @survey)
 }

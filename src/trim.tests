@@ -1,10 +1,8 @@
 import server/scenarios { CommandResult, run_command }
-import ./clashes
 import ./helpers { hard_link, link, printed, with_tree }
 
 fn trimmed(starts: [Str], path: Str) -> Text {
-  missing = starts.map(start => Start { path: start.bytes, object: none })
-  clashes.plan_trim(missing, []).apply(path).utf8_lossy()
+  Trim.new(starts.map(start => copy start.bytes)).apply(path).utf8_lossy()
 }
 
 test "a path is trimmed to the last name of its start" {

@@ -3,32 +3,26 @@
 // A folder can only be read once, so its path has to be final by then. The walk therefore goes in
 // rounds, each for the folders whose paths have the same number of components. A round begins when
 // the last one's listings are all in, since no better path to its folders can turn up after that.
-import ./doubts { Doubt }
 import ./findings { Finding }
-import ./listing { Entry, Job, Listing, Target }
+import ./listing { Job, Listing, Target }
 import ./loops { Edge }
 import ./outcome { Outcome }
 import ./path_text { join }
+import ./revisits { Revisits }
 import ./route { Route }
 import ./sightings { Sightings }
 import ./skip { Skip }
 import ./survey { Survey }
 import ./visited { ObjectId, Visited, is_within }
 
-// A folder's entries, and the least depth from which the walk has gone through them.
-data Kept { entries: List<Entry>, depth: Size }
-
 pub type Registry {
   pub readonly visited: Visited,
-  skip: Skip,
   waiting: List<Job> = [],  // every route to a folder that's for a later round
   ready: List<Job> = [],    // this round's jobs that no reader has yet
   jobs_out: Size = 0,
   pub readonly findings: List<Finding> = [],
   edges: List<Edge> = [],
-  kept: Map<ObjectId, Kept> = Map(),      // only under a depth limit, for `revisit`
-  detours: Map<ObjectId, Route> = Map(),  // a folder's last way in, if that isn't its listed path
-  detour_doubts: List<Doubt> = [],
+  revisits: Revisits,  // stays empty without a depth limit
   survey: Survey?,  // only for trimming
   pub readonly sightings: Sightings?,  // only for a manifest
   pub readonly given: ProofOnly<List<ObjectId>> = proof_only([]),  // the folders of all jobs so far
@@ -87,7 +81,7 @@ pub fn Registry.new(
   claim (result.sightings is not none) == makes_manifest
 
   sightings = if makes_manifest { some(Sightings.new()) } else { none }
-  Registry { visited: Visited.new(max_depth), skip, survey, sightings }
+  Registry { visited: Visited.new(max_depth), revisits: Revisits.new(skip), survey, sightings }
 }
 
 // Call this for every starting folder before asking for a job.
@@ -162,40 +156,18 @@ fn Registry.begin_round(edit self) {
   for job in take repeats { @revisit(job) }
 }
 
-// A folder's shortest path may be near the depth limit while a longer one, from another starting
-// folder, isn't. What only the longer one can reach is found from the entries that were kept.
 fn Registry.revisit(edit self, take job: Job) {
-  edit kept = @kept.get(job.id) else {
+  if not @revisits.has_kept(job.id) {
     @waiting.push(job)  // The folder is being read in this round, so this goes first in the next.
     return
   }
 
-  // What's below this route was found below that one, so it's taken for that one too.
-  if @detours.get(job.id) is some(detour)
-      and detour.path != job.route.path
-      and job.route.depth != @visited.max_depth {
-    @detour_doubts.push(Doubt { route: job.route, taken_for: detour })
-  }
-
-  if job.route.depth >= kept.depth { return }
-  kept.depth = job.route.depth
-  entries = copy kept.entries
-  @note_way_in(job)
-  for entry in entries {
+  for entry in @revisits.enter(job, @visited) {
     child = job.route.child(entry.name)
-
-    // A file that keeps its path needs no second look at this one, since the folder's covers it.
-    if entry.target is :file(id, _) and @visited.best[id].beats(child) { continue }
-
-    // Problems were reported when the folder was read.
-    if entry.target is not :problem(_) and not @skip.matches(child.path) {
+    if @revisits.finds_again(child, entry.target, @visited) {
       @arrive(child, join(job.location, entry.name), entry.target)
     }
   }
-}
-
-fn Registry.note_way_in(edit self, job: Job) {
-  if @visited.best[job.id].path != job.route.path { @detours[job.id] = job.route }
 }
 
 // Takes the result of a job that `next_job` gave out.
@@ -221,10 +193,7 @@ pub fn Registry.record(edit self, listing: Listing) {
     @arrive(child, join(listing.job.location, entry.name), entry.target)
   }
 
-  if @visited.max_depth is not none {
-    @kept[listing.job.id] = Kept { entries: listing.entries, depth: route.depth }
-    @note_way_in(listing.job)
-  }
+  if @visited.max_depth is not none { @revisits.keep(listing, @visited) }
 }
 
 pub fn Registry.is_finished(self) -> Bool {
@@ -254,5 +223,5 @@ pub fn Registry.outcome(self) -> Outcome {
   claim identical(result.visited, @visited)
   claim (result.manifest is none) == (@sightings is none) and result.trim is none
 
-  Outcome.new(@visited, @findings + @loop_findings(), @detour_doubts, @sightings, @survey)
+  Outcome.new(@visited, @findings + @loop_findings(), @revisits.doubts, @sightings, @survey)
 }

@@ -15,7 +15,8 @@ import ./manifest { Line }
 import ./outcome { Outcome }
 import ./output
 import ./path_text { names }
-import ./reader { Reader, RealPaths }
+import ./disk/reader { Reader }
+import ./disk/real_paths { RealPaths }
 import ./registry { Registry }
 import ./route { Route }
 import ./skip { Skip }

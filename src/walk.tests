@@ -5,7 +5,7 @@ import unix { FileControl, FileInfo }
 import ./helpers { apply }
 import ./model { Run }
 import ./output
-import ./reader { Reader }
+import ./disk/reader { Reader }
 import ./route { Route }
 import ./skip { Skip }
 

@@ -8,7 +8,6 @@ import io
 import system
 import unix { Stderr }
 import server/mailbox
-import ./doubts { Doubt }
 import ./findings { Finding, leaves_gap }
 import ./listing { Job, Listing }
 import ./manifest { Line }
@@ -16,7 +15,7 @@ import ./outcome { Outcome }
 import ./output
 import ./path_text { names }
 import ./disk/reader { Reader }
-import ./disk/real_paths { RealPaths }
+import ./disk/second_look { look_again, was_judged }
 import ./registry { Registry }
 import ./route { Route }
 import ./skip { Skip }
@@ -128,41 +127,11 @@ fn walk_folders(options: Options, skip: Skip) -> Outcome {
     job => disk.read(job),
   )
 
-  (reported, gone) = look_again(outcome.doubts, disk)
+  (reported, gone) = look_again(outcome.doubts, options.follow)
   outcome.settle(reported, gone)
   prove every Registry.start_at(_, route, target) returned _ { outcome.has_noted(route, target) }
   if options.trim { outcome.plan_trim() }
   outcome
-}
-
-// Returns what's to be reported of the doubts, and the paths of those that are gone.
-fn look_again(doubts: [Doubt], disk: Reader) -> (List<Finding>, List<List<u8>>) {
-  claim every doubt in doubts { was_judged(doubt, result.0) }
-  claim every path in result.1 { was_found_gone(path) }
-
-  var reported = List<Finding>(), gone = List<List<u8>>(), real_paths = RealPaths.new()
-  for doubt in doubts {
-    match disk.judge(doubt, edit real_paths) {
-      :same_object => {}
-      :gone => gone.push(doubt.route.path)
-      :problem(problem) => reported.push(Finding { path: doubt.route.path, problem })
-    }
-  }
-
-  (reported, gone)
-}
-
-spec fn was_judged(doubt: Doubt, findings: [Finding]) -> Bool {
-  any Reader.judge(_, judged, _) returned verdict {
-    identical(judged, doubt)
-      and if verdict is :problem(problem) {
-        findings.has(Finding { path: doubt.route.path, problem })
-      }
-  }
-}
-
-spec fn was_found_gone(path: [u8]) -> Bool {
-  any Reader.judge(_, judged, _) returned :gone { judged.route.path == path }
 }
 
 spec fn list_text(paths: [List<u8>], ends_with_nul: Bool) -> [u8] {

@@ -1,6 +1,5 @@
 // What a finished walk has to print.
 import ./clashes
-import ./doubts { Doubt }
 import ./findings { Finding, in_order }
 import ./listing { Target }
 import ./manifest { Manifest }
@@ -8,7 +7,7 @@ import ./route { Route }
 import ./sightings { Sightings }
 import ./survey { Survey }
 import ./trim { Trim }
-import ./visited { Visited }
+import ./visited { Doubt, Visited }
 
 // The paths and the findings are sorted by path.
 pub type Outcome {

@@ -2,11 +2,10 @@
 //
 // A folder's shortest path may be near the limit while a longer one, from another starting folder,
 // isn't. What only the longer one can reach is found from the entries that were kept.
-import ./doubts { Doubt }
 import ./listing { Entry, Job, Listing, Target }
 import ./route { Route }
 import ./skip { Skip }
-import ./visited { ObjectId, Visited }
+import ./visited { Doubt, ObjectId, Visited }
 
 data Kept {
   entries: List<Entry>,

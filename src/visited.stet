@@ -1,8 +1,11 @@
 // The visited set. It keeps one path for each object, and gives out each folder to be read once.
-import ./doubts { Doubt }
 import ./route { Route }
 
 pub data ObjectId { device: Int, inode: Int }
+
+// A route that was left out of the list, because it seemed to lead to the same object as
+// another: the one by which that's listed, or by which what it holds was found.
+pub data Doubt { route: Route, taken_for: Route }
 
 pub type Visited {
   pub readonly max_depth: Size?,

@@ -3,15 +3,11 @@ import file_details
 import io
 import system
 import unix { FileInfo, Metadata }
-import ../doubts { Doubt, Verdict }
 import ../listing { Entry, FileKind, Job, Listing, Target }
 import ../path_text { join }
-import ../route { Route }
 import ../skip { Skip }
-import ../visited { ObjectId }
 import ./link_cycles { leads_into_cycle }
 import ./lookups { id_at, id_of, open_folder, path_of }
-import ./real_paths { RealPaths }
 
 pub data Reader {
   follows_links: Bool,
@@ -112,32 +108,6 @@ fn usable_real_path(link: Path, folder: Metadata) -> List<u8>? {
   } catch _ {
     none
   }
-}
-
-// Looks at a doubt's two names again. A link is still there when what it led to has gone.
-pub fn Reader.judge(self, doubt: Doubt, edit real_paths: RealPaths) -> Verdict {
-  // A failure on the disk is never taken to mean that they're one object, or that the name is gone.
-  claim every file_details.metadata(_, _) failed e {
-    e.reason is :invalid or result == :problem(:unreadable(e.reason))
-  }
-
-  {
-    // A file can be saved between two looks, and pass its inode on, so the first look is repeated.
-    if @id_now(doubt.route, edit real_paths) is some(id)
-        and @id_now(doubt.taken_for, edit real_paths) == id
-        and @id_now(doubt.route, edit real_paths) == id {
-      return :same_object
-    }
-
-    if real_paths.look_up(doubt.route.path, follow: false) is none { return :gone }
-    :problem(:taken_for(doubt.taken_for.path))
-  } catch e {
-    :problem(:unreadable(e.reason))
-  }
-}
-
-fn Reader.id_now(self, route: Route, edit real_paths: RealPaths) -> ObjectId? {
-  real_paths.look_up(route.path, follow: @follows_links or route.depth == 0)
 }
 
 fn target_of(stat: Metadata, tells_kind: Bool) -> Target {

@@ -192,14 +192,3 @@ test "a ring of links that's too long to trace is unreadable" {
 
   expect targets("c/0", true) == [:problem(problem)]
 }
-
-test "two names aren't one object if an inode passes between them while they're judged" {
-  for path in ["t/f", "t/.f"] { Fs.files[path] = [] }
-
-  // At the first look, `f` still has the inode that then goes to the next draft.
-  FileInfo.stat.answer_next(:ok(file_details.metadata("t/.f", false) else panic("no draft")))
-  doubt = Doubt { route: Route.start("t/f"), taken_for: Route.start("t/.f") }
-  var real_paths = RealPaths.new()
-  expect Reader { follows_links: false }.judge(doubt, edit real_paths)
-    == :problem(:taken_for("t/.f".bytes))
-}

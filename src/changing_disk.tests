@@ -33,8 +33,8 @@ fn results_with_change(
   Set.of(results).keys()
 }
 
-fn taken_for(path: Str, listed_as: Str) -> Text {
-  "can't read: {path}: it was taken for {listed_as}, and one of them has changed\n"
+fn taken_for(path: Str, other_path: Str) -> Text {
+  "can't read: {path}: it was taken for {other_path}, and one of them has changed\n"
 }
 
 // The exit code is 1 just if something has a `can't read`.

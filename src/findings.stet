@@ -6,8 +6,8 @@ pub type Problem =
   | broken_link(target: List<u8>)
   | link_cycle(target: List<u8>)  // links that only lead to each other
   | unreadable(FsError)
-  | replaced                        // another object took a folder's place before it was read
-  | taken_for(listed_as: List<u8>)  // was seen with the inode of what's now another object
+  | replaced                         // another object took a folder's place before it was read
+  | taken_for(other_path: List<u8>)  // had the inode of that path, which needn't be a listed one
 
 pub data Finding { path: List<u8>, problem: Problem }
 

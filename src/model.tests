@@ -240,7 +240,7 @@ fn Run.describe(self, object: Text, found: Found) -> (Text, Text) {
   }
 }
 
-// Lists every row of the ticket's table that fits each path, and takes the first.
+// Lists every row of README.md's table of kinds that fits each path, and takes the first.
 pub fn Run.expected_manifest(self) -> Text {
   found = @plain_walk()
   var fitting = List<(Text, (Text, Text))>()

@@ -105,6 +105,11 @@ fn walk_folders(options: Options, skip: Skip) -> Outcome {
     (route, found)
   })
 
+  prove starts.size == options.folders.size
+  prove every at in 0..starts.size {
+    starts[at].0.origin == system.raw_name_bytes(options.folders[at].text())
+  }
+
   survey = if options.trim {
     some(Survey.new(starts, path => reader.look_up_start(path).object()))
   } else {
@@ -112,7 +117,13 @@ fn walk_folders(options: Options, skip: Skip) -> Outcome {
   }
 
   var registry = Registry.new(options.max_depth, skip, options.manifest, survey)
-  for (route, found) in starts {
+  for at, (route, found) in starts {
+    invariant every folder in options.folders[..at] {
+      any Registry.start_at(_, started, _) returned _ {
+        started.origin == system.raw_name_bytes(folder.text())
+      }
+    }
+
     invariant every Registry.start_at(_, started, target) returned _ {
       registry.has_noted(started, target)
     }

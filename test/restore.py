@@ -1,5 +1,5 @@
 #!/usr/bin/env python3
-"""Checks $PROGRAM's manifests against the real disk, and restores them as README.md says.
+"""Checks $PROGRAM's manifests against the real disk, and restores them by examples/restore_manifest.py.
 
 The trees are drawn, and have pipes, odd names and hard links to links. It runs in an empty folder.
 """
@@ -8,22 +8,26 @@ import random
 import shutil
 import stat
 import subprocess
+import sys
+
+sys.dont_write_bytecode = True
+sys.path.insert(0, os.path.join(os.path.dirname(os.path.abspath(__file__)), "..", "examples"))
+from restore_manifest import LINK_KINDS, read_manifest, restore, under
 
 NAMES = [b"a", b"a-b", b"b", b"\t", b"\n", b'"', b"\xff", b"-"]
-LINK_KINDS = [b"link", b"broken", b"cycle"]
 
 
 def run(*arguments):
     done = subprocess.run([os.environ["PROGRAM"], "-0", *arguments], capture_output=True, timeout=100)
-    return done.returncode, done.stderr, done.stdout.split(b"\0")[:-1]
+    return done.returncode, done.stderr, done.stdout
 
 
 def manifest(*arguments):
     """Returns each path's kind and detail, after comparing them with the list and the report."""
-    *ending, fields = run("-m", *arguments)
-    *list_ending, listed = run(*arguments)
-    lines = dict(zip(fields[1::3], zip(fields[0::3], fields[2::3])))
-    assert ending == list_ending and fields[1::3] == sorted(lines)
+    *ending, output = run("-m", *arguments)
+    *list_ending, list_output = run(*arguments)
+    lines, listed = read_manifest(output), list_output.split(b"\0")[:-1]
+    assert ending == list_ending and output.split(b"\0")[:-1][1::3] == sorted(lines)
     assert all(lines[path][0] != b"same" for path in listed)
     assert {detail for kind, detail in lines.values() if kind == b"same"} <= set(listed)
     return lines
@@ -51,58 +55,6 @@ def make_tree(rng):
             os.mkfifo(path)
         (folders if kind < 2 else others).append(path)
     return folders + others
-
-
-def under(top, path):
-    return os.path.normpath(top + path)
-
-
-def restore(lines, top, source=lambda path: path):
-    """Restores below `top`. `source` says where a `file` line's bytes are kept."""
-
-    def paths_of(*kinds):
-        return [path for path in lines if lines[path][0] in kinds]
-
-    def make_folder(to):
-        if os.path.lexists(to):
-            return
-        make_folder(os.path.dirname(to))
-        # Once it's taken from `aliases`, a DETAIL that has to wait for it makes it a plain folder.
-        if detail := aliases.pop(to, None):
-            make_folder(detail)
-        if os.path.lexists(to):
-            return
-        if detail:
-            subprocess.run(["ln", "-sr", detail, to], check=True)
-        else:
-            os.mkdir(to)
-
-    os.makedirs(top)
-    folders = [under(top, path) for path in paths_of(b"folder")]
-    same = {path: lines[path][1] for path in paths_of(b"same")}
-    aliases = {under(top, path): under(top, detail) for path, detail in same.items() if lines[detail][0] == b"folder"}
-    for to in folders:
-        aliases.pop(to, None)
-    others = paths_of(b"file", b"special") + paths_of(*LINK_KINDS) + list(same)
-    for to in [*aliases, *folders] + [os.path.dirname(under(top, path)) for path in others]:
-        make_folder(to)
-
-    made = set()
-    for path in others:
-        (kind, detail), to = lines[path], under(top, path)
-        if os.path.lexists(to):
-            continue
-        made.add(path)
-        if kind == b"file":
-            shutil.copyfile(source(path), to)
-        elif kind == b"special":
-            os.mkfifo(to)
-        elif kind in LINK_KINDS:
-            os.symlink(detail, to)
-        elif lines[detail][0] == b"link" and detail not in made:
-            os.symlink(lines[detail][1], to)
-        else:
-            subprocess.run(["ln", "-P", under(top, detail), to], check=True)
 
 
 def place(path):
@@ -142,15 +94,33 @@ def check_tree(rng):
 
     starts = [b"r"] + [rng.choice([b"", b"./"]) + path for path in rng.sample(paths, rng.randrange(4))]
     options = rng.choice([[], ["-L"]]) + rng.choice([[], ["-d", str(rng.randrange(4))]])
+    check_restored(options, starts)
+
+
+def check_restored(options, starts):
     lines = manifest(*options, *starts)
     assert all(start in lines for start in starts)
     check_lines(lines, b"")
     restore(lines, b"copy/")
 
     # A link that was followed as a start may have given way to what it leads to. A folder above a
-    # start may have been made as a plain one before its `same` line had its turn, as in tree 2864.
+    # start may have had to be a plain one, as `check_folder_listed_below_itself` shows.
     followed = [place(start) for start in starts if os.path.exists(start)]
     check_lines(lines, b"copy/", followed, places_above(starts, 2))
+
+
+def check_folder_listed_below_itself():
+    """The folder `r/a/sub` is listed as `r/a/sub/self`, and its own name is `same` for that path.
+
+    It can't be restored as a link to a path that passes through it, so it's made as a plain folder.
+    """
+    os.makedirs("r/a/sub")
+    os.symlink(".", "r/a/self")
+    os.symlink(".", "r/a/sub/self")
+    options, starts = ["-L", "-d", "1"], [b"r", b"./r/a/self", b"r/a/sub/self"]
+    assert manifest(*options, *starts)[b"./r/a/self/sub"] == (b"same", b"r/a/sub/self")
+    check_restored(options, starts)
+    assert not os.path.islink("copy/r/a/sub")
 
 
 def untrue_lines(lines, top, above=()):
@@ -197,7 +167,7 @@ def check_trimmed(rng):
         restore(whole, b"../copy/whole/top/")
         restore(trimmed, b"../copy/trimmed/top/", lambda path: files[trimmed[path][1]])
 
-        # As in `check_tree`, a `same` folder above a start may have had to be a plain one.
+        # As in `check_restored`, a `same` folder above a start may have had to be a plain one.
         lost = untrue_lines(trimmed, b"../copy/trimmed/top/", places_above(starts))
         lost -= untrue_lines(whole, b"../copy/whole/top/")
         assert not lost, (options, starts, lost)
@@ -213,21 +183,31 @@ def check_overlapping_starts(file, *arguments):
     restore(lines, b"copy/", lambda _: b"snap/" + file)
     check_lines(lines, b"copy/")
     assert os.path.getsize(b"copy/" + file) == 5
-    shutil.rmtree("snap")
-    shutil.rmtree("copy")
 
 
-check_overlapping_starts(b"home/data/photo", "-d", "1", "snap/home", "./snap/home/data")
-check_overlapping_starts(b"home/data/old/scans/p", "snap/home", "./snap/home/data", "./snap/home/data/old/scans")
-
-trees = [(check_tree, seed) for seed in [*range(300), 2864]] + [(check_trimmed, seed) for seed in range(100)]
-for check, seed in trees:
+def in_new_folder(name, check, *arguments):
     os.mkdir("tree")
     os.chdir("tree")
     try:
-        check(random.Random(seed))
+        check(*arguments)
     except Exception:
-        print(f"{check.__name__} failed on tree {seed}")
+        print(f"{check.__name__} failed on {name}")
         raise
     os.chdir("..")
     shutil.rmtree("tree")
+
+
+def main():
+    for file, *arguments in [
+        (b"home/data/photo", "-d", "1", "snap/home", "./snap/home/data"),
+        (b"home/data/old/scans/p", "snap/home", "./snap/home/data", "./snap/home/data/old/scans"),
+    ]:
+        in_new_folder(file, check_overlapping_starts, file, *arguments)
+    in_new_folder("its own tree", check_folder_listed_below_itself)
+    for check, count in [(check_tree, 300), (check_trimmed, 100)]:
+        for seed in range(count):
+            in_new_folder(f"seed {seed}", check, random.Random(seed))
+
+
+if __name__ == "__main__":
+    main()

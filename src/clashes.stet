@@ -105,8 +105,8 @@ fn names_of_shared_places(places: Places, arriving: [Landing]) -> List<List<u8>>
   })
 }
 
-// A folder that's only on the way to a start can be merged into another, since any two names that
-// then meet are compared in their turn.
+// Two names for one object can share a place. A folder that's only on the way to a start can also
+// be merged into a plain one, since any two names that then meet are compared in their turn.
 fn can_share(one: Occupant, other: Occupant) -> Bool {
   (one.thing.id() is some(id) and other.thing.id() == id)
     or (one.thing is :way(_) and other.is_plain_folder)

@@ -8,14 +8,14 @@ import io
 import system
 import unix { Stderr }
 import server/mailbox
+import ./disk/reader { Reader }
+import ./disk/second_look { look_again, was_judged }
 import ./findings { Finding, leaves_gap }
 import ./listing { Job, Listing }
 import ./manifest { Line }
 import ./outcome { Outcome }
 import ./output
 import ./path_text { names }
-import ./disk/reader { Reader }
-import ./disk/second_look { look_again, was_judged }
 import ./registry { Registry }
 import ./route { Route }
 import ./skip { Skip }

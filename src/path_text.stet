@@ -1,8 +1,8 @@
 // Takes a path's text apart and puts it together, without looking at the disk.
 //
-// A path is the system's bytes. All but `names`, `has_climb` and `without_dots` expect one as the
-// walk makes it, with no doubled or trailing slash. To all but the last four functions, `.` and
-// `..` are names like any other.
+// A path is the system's bytes. The functions that return a part of one expect it as the walk makes
+// it, with no doubled or trailing slash. Only `has_climb`, `has_own_name`, `above` and
+// `without_dots` give `.` and `..` a meaning. To the rest they're names like any other.
 
 // One name in a folder.
 pub type Name = List<u8> where not it.is_empty() and not it.has('/')

@@ -1,5 +1,4 @@
-// What a walk has to remember for trimming: which thing is at which path, wherever a clash could
-// be.
+// What a walk has to remember for trimming: which thing is at each path where a clash could be.
 //
 // If two trees meet in a restore, they meet first at a starting folder or on the way to one. So
 // only a path whose last name is in some start's path needs a mark.
@@ -72,14 +71,14 @@ pub fn Survey.note_arrival(edit self, path: [u8], target: Target) {
   @add(Mark { path, thing }, path)
 }
 
+// A mark goes with the start that counts for the path that it's printed in.
 fn Survey.add(edit self, take mark: Mark, printed_in: [u8]) {
   start = @full_trim.start_of(printed_in) else panic("only an empty path has no start")
   @marks.get_or_insert(start, []).push(mark)
 }
 
 pub fn Survey.note_listing(edit self, listing: Listing, visited: Visited) {
-  // It takes a depth limit for a folder's entries to be found under a path that isn't its listed
-  // one.
+  // Only under a depth limit are entries found by a path that isn't their folder's listed one.
   if visited.max_depth is none or listing.entries.is_empty() { return }
   (id, path) = (listing.job.id, listing.job.route.path[..])
   if path != visited.best[id].path { @folder_paths[id] = [path] }

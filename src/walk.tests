@@ -2,10 +2,10 @@ import io
 import sim
 import system { FakeDisk }
 import unix { FileControl, FileInfo }
+import ./disk/reader { Reader }
 import ./helpers { apply }
 import ./model { Run }
 import ./output
-import ./disk/reader { Reader }
 import ./route { Route }
 import ./skip { Skip }
 

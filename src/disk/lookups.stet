@@ -1,5 +1,4 @@
-// The calls on the disk that this folder's modules share. They take the walk's paths, which are
-// bytes.
+// The calls on the disk that this folder's modules share. They take paths as bytes.
 import file_details
 import io
 import system

@@ -47,7 +47,7 @@ The command is `treewalk [options] FOLDER...`, and each FOLDER is a starting fol
 
 | Option | Meaning |
 |-|-|
-| `-L`, `--follow` | Follow symbolic links. Otherwise a link is listed itself, unless it's given as a start. |
+| `-L`, `--follow` | Follow symbolic links. Otherwise a link is listed itself and its target isn't looked at, unless it's given as a start. |
 | `-d`, `--max-depth N` | List nothing more than N levels below a starting folder. |
 | `-s`, `--skip PATTERN` | Don't list or enter what matches [the pattern](#patterns). It can be repeated. |
 | `-j`, `--readers N` | Read N folders at once, from 1 to 255. The default is one for each core. |
@@ -76,10 +76,13 @@ devices and inodes, and count `home` and `./home` as two paths. The first four a
 - The manifest is sorted, has no path twice, and has every path of the list. A `same` line names a listed
   path that was seen with the same device and inode.
 - Trimming takes only whole names off the front of a path, never its last one, and leaves no `..` in a
-  path that it shortens. That no two listed paths become one is checked on every run.
+  path that it shortens.
 - The whole list, or a line for each entry of the manifest, is printed unless output is lost. Without
   `-0`, no name can add a line to either, or a field to the manifest.
 - After a walk, the exit code is 3 if a write failed, 1 if the report has a `can't read`, and otherwise 0.
+
+Three things are checked on every run instead: that no name from the disk is empty or has a slash, that
+the walk is finished before anything is printed, and that trimming makes no two listed paths one.
 
 The rest is only tested. That includes:
 - Reading the command line, matching patterns, and the other exit codes.
